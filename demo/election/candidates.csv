@@ -1,0 +1,3 @@
+code,name
+ADO,Akua Adomako
+BOA,Kwesi Boateng

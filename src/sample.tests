@@ -1,0 +1,18 @@
+// The demo's small election, for tests to share.
+import ./election { Election }
+
+const candidates_file: [u8] = embed "../demo/election/candidates.csv"
+const stations_file: [u8] = embed "../demo/election/stations.csv"
+const observers_file: [u8] = embed "../demo/election/observers.csv"
+pub const candidates: Text = candidates_file.utf8_lossy()
+pub const stations: Text = stations_file.utf8_lossy()
+pub const observers: Text = observers_file.utf8_lossy()
+
+pub const ama = "+233240000001"  // Ama and Kofi both observe GA01.
+pub const kofi = "+233240000002"
+pub const esi = "+233240000003"  // GA02
+pub const yaw = "+233240000004"  // AS01
+
+pub fn small_election() -> Election {
+  Election.read(candidates, stations, observers) catch _ { panic("the demo's roster is valid") }
+}
