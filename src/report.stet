@@ -121,3 +121,11 @@ fn only_count(figures: [Figure], label: Str) -> Count {
   found = figures.first_where(figure => figure.label == label) else panic("no label is missing")
   found.count
 }
+
+pub fn figures_of(sheet: Sheet, candidates: [Text]) -> List<Figure> {
+  var figures = List<Figure>()
+  for at, count in sheet.votes { figures.push(Figure { label: candidates[at], count }) }
+  figures.push(Figure { label: rejected_label, count: sheet.rejected })
+  figures.push(Figure { label: total_label, count: sheet.total })
+  figures
+}

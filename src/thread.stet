@@ -1,0 +1,81 @@
+// Assembles one observer's texts into reports. They're read in the order that they were sent, so a
+// text that the network held up can't undo a later correction.
+import ./report { Content, Figure, Position, Problem, Reading }
+import ./sheet { Count, Sheet }
+
+// What a station's report is checked against.
+pub data Form { candidates: [Text], registered: Count }
+
+data Dated { sent: Moment, reading: Reading }
+
+pub type Thread { texts: List<Dated> = [], draft: Draft = Draft {} }
+
+// What the texts so far amount to. `parts` has a slot for each part of an unfinished report.
+type Draft { sheet: Sheet? = none, problem: Problem? = none, parts: List<Content?> = [] }
+
+pub fn Thread.new() -> Thread { Thread {} }
+
+// The latest report that passed its checks.
+pub fn Thread.sheet(self) -> Sheet? { @draft.sheet }
+
+// What's wrong with the texts that were sent since then.
+pub fn Thread.problem(self) -> Problem? { @draft.problem }
+
+pub fn Thread.add(edit self, sent: Moment, reading: Reading, form: Form) {
+  at = @texts.partition_point(text => text.sent <= sent)
+  @texts.insert(at, Dated { sent, reading })
+  if at == @texts.size - 1 { return @draft.add(reading, form) }
+
+  @draft = Draft {}
+  for text in @texts { @draft.add(text.reading, form) }
+}
+
+fn Draft.add(edit self, reading: Reading, form: Form) {
+  match reading {
+    :unplaced(problem) => @problem = problem
+    :part(position, content) => {
+      if @starts_over(position) { @parts = List.filled(position.of, none) }
+      @parts[position.number - 1] = content
+      @review(form)
+    }
+  }
+}
+
+fn Draft.starts_over(self, position: Position) -> Bool {
+  // With no problem open, any parts that are held are spare copies from the last report.
+  @parts.size != position.of or (position.number == 1 and @problem is none)
+}
+
+fn Draft.review(edit self, form: Form) {
+  var figures = List<Figure>(), missing = List<Int>()
+  for at, part in @parts {
+    match part {
+      none => missing.push(at + 1)
+      some(:figures(found)) => figures.extend(found)
+      some(:typo(typo)) => {
+        @problem = :unreadable(Position { number: at + 1, of: @parts.size }, typo)
+        return
+      }
+    }
+  }
+
+  if not missing.is_empty() {
+    if not @only_repeats(figures, form) { @problem = :missing_parts(missing, @parts.size) }
+    return
+  }
+
+  // The parts are used up whatever the verdict, so that none is spliced into the next version.
+  @parts.clear()
+  @sheet = report.assemble(figures, form.candidates, form.registered) catch problem {
+    @problem = problem
+    return
+  }
+
+  @problem = none
+}
+
+fn Draft.only_repeats(self, figures: [Figure], form: Form) -> Bool {
+  sheet = @sheet else return false
+  known = report.figures_of(sheet, form.candidates)
+  @problem is none and figures.all(figure => known.has(figure))
+}
