@@ -1,0 +1,71 @@
+// Chases one observer's problem: when to text a question, and when to hand over to the clerks.
+import ./report { Problem }
+
+// More texts to someone who keeps getting it wrong would only hold up the others.
+const max_questions = 3
+const retry_wait = 30s
+
+pub data Timing { part_wait: Duration, escalate_after: Duration }
+
+// `refused` means that the gateway won't deliver to this phone.
+pub type Delivery = waiting | sent | refused
+
+// A Query lasts until the observer has no problem left, and `id` changes with each new question.
+pub type Query {
+  pub readonly id: Size,
+  pub readonly problem: Problem,
+  pub readonly opened: Moment,
+  pub readonly ask_at: Moment,
+  pub readonly delivery: Delivery = :waiting,
+  pub readonly questions_sent: Int = 0,
+}
+
+pub fn Query.new(id: Size, problem: Problem, now: Moment, timing: Timing) -> Query {
+  claim result.opened == now
+
+  // The other parts are probably still being typed.
+  ask_at = if problem is :missing_parts(_, _) { now + timing.part_wait } else { now }
+  Query { id, problem, opened: now, ask_at }
+}
+
+// Notes that there's still a problem after another text. The same question isn't asked twice.
+pub fn Query.update(edit self, id: Size, problem: Problem, now: Moment, timing: Timing) {
+  // Wrong answers can't put off the clerks' call.
+  claim @opened == old @opened
+
+  if problem == @problem { return }
+  self = Query {
+    ..Query(id, problem, now, timing),
+    opened: @opened,
+    questions_sent: @questions_sent,
+  }
+}
+
+pub fn Query.is_due(self, now: Moment) -> Bool {
+  @delivery is :waiting and @questions_sent < max_questions and @ask_at <= now
+}
+
+// Notes how an attempt to send ended. The question may have been replaced in the meantime.
+pub fn Query.note_attempt(edit self, id: Size, delivery: Delivery, now: Moment) {
+  claim @opened == old @opened
+
+  if delivery is :sent { @questions_sent += 1 }
+  if id != @id { return }
+  @delivery = delivery
+
+  // It goes to the back of the line, so that one bad number can't block the channel.
+  if delivery is :waiting { @ask_at = now + retry_wait }
+}
+
+pub fn Query.needs_clerk(self, now: Moment, timing: Timing) -> Bool {
+  // Nobody is forgotten, whatever has or hasn't been sent.
+  claim if now >= @opened + timing.escalate_after { result }
+
+  is_beyond_texts = match @delivery {
+    :waiting => @questions_sent >= max_questions
+    :sent => false
+    :refused => true
+  }
+
+  is_beyond_texts or now >= @opened + timing.escalate_after
+}
