@@ -1,5 +1,8 @@
 // The demo's small election, for tests to share.
 import ./election { Election }
+import ./events { Sms }
+import ./query { Timing }
+import ./tally { Tally }
 
 const candidates_file: [u8] = embed "../demo/election/candidates.csv"
 const stations_file: [u8] = embed "../demo/election/stations.csv"
@@ -15,4 +18,15 @@ pub const yaw = "+233240000004"  // AS01
 
 pub fn small_election() -> Election {
   Election.read(candidates, stations, observers) catch _ { panic("the demo's roster is valid") }
+}
+
+pub fn empty_tally() -> Tally {
+  Tally(small_election(), Timing { part_wait: 3m, escalate_after: 30m })
+}
+
+pub fn minute(number: Int) -> Moment { Moment.epoch() + 1m * number }
+
+// Delivers a text as soon as it's sent.
+pub fn deliver(edit count: Tally, at: Int, from: Str, text: Str) {
+  _ = count.apply(:text(Sms { from, sent: minute(at), text }), minute(at))
 }

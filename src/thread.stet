@@ -15,6 +15,8 @@ type Draft { sheet: Sheet? = none, problem: Problem? = none, parts: List<Content
 
 pub fn Thread.new() -> Thread { Thread {} }
 
+pub fn Thread.is_empty(self) -> Bool { @texts.is_empty() }
+
 // The latest report that passed its checks.
 pub fn Thread.sheet(self) -> Sheet? { @draft.sheet }
 

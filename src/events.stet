@@ -1,0 +1,13 @@
+// All that can change the tally. Applying the same events again rebuilds it.
+import json { Json }
+import ./query { Delivery }
+
+// A text as the gateway delivers it. `sent` is the network's timestamp.
+pub data Sms { from: Text, sent: Moment, text: Text }
+
+// How an attempt to send a question ended.
+pub data Attempt { to: Text, question: Size, delivery: Delivery }
+
+pub type Event = text(Sms) | attempt(Attempt)
+
+pub Sms is Json

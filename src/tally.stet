@@ -1,0 +1,118 @@
+// The state of the count. It uses no ports: events and the time are passed in.
+import ./election { Election }
+import ./events { Attempt, Event, Sms }
+import ./query { Query, Timing }
+import ./report
+import ./sheet { Sheet }
+import ./standing { Standing }
+import ./thread { Form, Thread }
+import ./wording
+
+pub data Contact { thread: Thread, query: Query? = none }
+
+pub type Tally {
+  pub readonly election: Election,
+  pub readonly timing: Timing,
+  // One for each of the election's observers.
+  pub readonly contacts: List<Contact>,
+  // The observers at each of the election's stations.
+  pub readonly teams: List<List<Size>>,
+  seen_texts: Set<Sms> = Set(),
+}
+
+pub type Outcome = applied | duplicate | unknown_phone
+
+// `key` is the same each time that this question is tried, even after a restart.
+pub data Question { id: Size, key: Text, to: Text, text: Text }
+
+// A reply made of only these words isn't a report, and needs no answer.
+const courtesies: List<Text> = ["OK", "OKAY", "NOTED", "THANKS", "THANK", "YOU", "MEDAASE"]
+
+pub fn Tally.new(take election: Election, timing: Timing) -> Tally {
+  var teams = List.filled(election.stations.size, List<Size>())
+  for at, observer in election.observers { teams[observer.station].push(at) }
+  contacts = List.filled(election.observers.size, Contact { thread: Thread() })
+  Tally { election, timing, contacts, teams }
+}
+
+pub fn Tally.apply(edit self, event: Event, now: Moment) -> Outcome {
+  match event {
+    :text(sms) => @receive(sms, now)
+    :attempt(attempt) => @note_attempt(attempt, now)
+  }
+}
+
+pub fn Tally.standing_of(self, station: Size) -> Standing {
+  has_texts = @teams[station].any(observer => not @contacts[observer].thread.is_empty())
+  standing.decide(none, @sheets_of(station), has_texts)
+}
+
+// Returns the question that has been due for longest.
+pub fn Tally.next_question(self, now: Moment) -> Question? {
+  var oldest: (Size, Query)? = none
+  for at, contact in @contacts {
+    open = contact.query else continue
+    if oldest is some((_, best)) and best.ask_at <= open.ask_at { continue }
+    if open.is_due(now) { oldest = (at, open) }
+  }
+
+  (at, due) = try oldest
+  observer = @election.observers[at]
+  Question {
+    id: due.id,
+    key: "{due.opened.ms()}-{due.id}",
+    to: observer.phone.number,
+    text: wording.question(@election.stations[observer.station].code, due.problem),
+  }
+}
+
+fn Tally.sheets_of(self, station: Size) -> List<Sheet> {
+  @teams[station].filter_map(observer => @contacts[observer].thread.sheet())
+}
+
+fn Tally.receive(edit self, sms: Sms, now: Moment) -> Outcome {
+  if not @seen_texts.add(sms) { return :duplicate }
+  observer = @election.find_observer(sms.from) else return :unknown_phone
+  if is_courtesy(sms.text) { return :applied }
+
+  station = @election.stations[@election.observers[observer].station]
+  reading = report.read_text(sms.text, station.code, @election.labels())
+  form = Form { candidates: @election.candidates, registered: station.registered }
+
+  // A text that's dated in the future would otherwise outrank every correction to it.
+  @contacts[observer].thread.add(min(sms.sent, now), reading, form)
+
+  // Strangers' texts are numbered too, so that ids stay the same when the roster is corrected.
+  @contacts[observer].follow_up(@seen_texts.size, now, @timing)
+  :applied
+}
+
+fn is_courtesy(text: Str) -> Bool {
+  words = report.words_of(text)
+  not words.is_empty() and words.all(word => courtesies.has(word))
+}
+
+fn Contact.follow_up(edit self, question_id: Size, now: Moment, timing: Timing) {
+  // Every problem is being chased, and nothing else is.
+  claim @query?.problem == @thread.problem()
+
+  problem = @thread.problem() else {
+    @query = none
+    return
+  }
+
+  if edit @query is some(open) {
+    open.update(question_id, problem, now, timing)
+  } else {
+    @query = Query(question_id, problem, now, timing)
+  }
+}
+
+fn Tally.note_attempt(edit self, attempt: Attempt, now: Moment) -> Outcome {
+  observer = @election.find_observer(attempt.to) else return :unknown_phone
+  if edit @contacts[observer].query is some(open) {
+    open.note_attempt(attempt.question, attempt.delivery, now)
+  }
+
+  :applied
+}

@@ -1,0 +1,64 @@
+import ./sample { ama, deliver, empty_tally, esi, kofi, minute }
+
+const good = "GA01 ADO 10 BOA 20 REJ 1 TOTAL 31"
+const swapped = "GA01 ADO 20 BOA 10 REJ 1 TOTAL 31"
+const wrong_sum = "GA01 ADO 10 BOA 20 REJ 1 TOTAL 13"
+
+// ADO's votes at GA01, if that station counts.
+fn Tally.counted(self) -> Int? {
+  if @standing_of(0) is :accepted(sheet) { sheet.votes[0] } else { none }
+}
+
+test "only a station's own observers can report on it" {
+  var tally = empty_tally()
+  stranger = Sms { from: "0209999999", sent: minute(0), text: good }
+  expect tally.apply(:text(stranger), minute(0)) is :unknown_phone
+  expect tally.next_question(minute(0)) is none
+
+  deliver(edit tally, 1, esi, good)
+  expect tally.standing_of(0) is :silent and tally.standing_of(1) is :incomplete
+  expect tally.next_question(minute(1))?.to == esi
+}
+
+test "a conflict takes a station out until its observers agree" {
+  var tally = empty_tally()
+  deliver(edit tally, 0, ama, good)
+  expect tally.counted() == 10
+  deliver(edit tally, 1, kofi, swapped)
+  expect tally.standing_of(0) is :disputed
+  deliver(edit tally, 2, ama, swapped)
+  expect tally.counted() == 20
+}
+
+test "a text that's delivered again doesn't undo its correction" {
+  var tally = empty_tally()
+  for text in [good, swapped, good] { deliver(edit tally, 0, ama, text) }
+  expect tally.counted() == 20
+}
+
+test "a text dated in the future can still be corrected" {
+  var tally = empty_tally()
+  _ = tally.apply(:text(Sms { from: ama, sent: minute(9_999_999), text: good }), minute(0))
+  deliver(edit tally, 1, ama, swapped)
+  expect tally.counted() == 20
+}
+
+test "questions go oldest first, and a correction withdraws one" {
+  var tally = empty_tally()
+  deliver(edit tally, 0, kofi, wrong_sum)
+  deliver(edit tally, 1, ama, wrong_sum)
+  first = tally.next_question(minute(2)) else panic("two are due")
+  expect first.to == kofi
+  _ = tally.apply(:attempt(Attempt { to: kofi, question: first.id, delivery: :sent }), minute(2))
+  expect tally.next_question(minute(2))?.to == ama
+  deliver(edit tally, 3, ama, good)
+  expect tally.next_question(minute(3)) is none
+}
+
+test "thanks need no answer, but other words do" {
+  var tally = empty_tally()
+  deliver(edit tally, 0, ama, "Ok, thank you.")
+  expect tally.next_question(minute(0)) is none
+  deliver(edit tally, 1, ama, "Ok but my figures were wrong")
+  expect tally.next_question(minute(1))?.to == ama
+}
