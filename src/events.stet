@@ -10,4 +10,8 @@ pub data Attempt { to: Text, question: Size, delivery: Delivery }
 
 pub type Event = text(Sms) | attempt(Attempt)
 
+pub data Batch { at: Moment, events: List<Event> }
+
 pub Sms is Json
+pub Event is Json { tag = :member("type") }
+pub Batch is Json { is_saved = true }

@@ -1,0 +1,34 @@
+import system { FakeDisk }
+import ./events { Sms }
+import ./sample { ama, minute }
+
+with Fs, Disk, FileInfo, FileControl = FakeDisk.new()
+
+fn batch(number: Int) -> Batch {
+  sms = Sms { from: ama, sent: minute(number), text: "\"Ɛte sɛn?\"\n{number}" }
+  Batch { at: minute(number), events: [:text(sms)] }
+}
+
+fn replayed() -> List<Batch> {
+  var batches = List<Batch>()
+  replay("journal", found => batches.push(found))
+  batches
+}
+
+fn save_batches(count: Int) {
+  expect replayed().is_empty()
+  for number in 1..=count { save("journal", number, batch(number)) }
+}
+
+test "batches come back in order, exactly as they were saved" {
+  save_batches(11)
+  expect replayed() == List.filled_by(11, at => batch(at + 1))
+}
+
+test "a missing or damaged batch isn't skipped" {
+  save_batches(3)
+  io.save("journal/000000002.json", "\{")
+  expect replayed() fails Damaged { file: "000000002.json", .. }
+  io.remove("journal/000000002.json")
+  expect replayed() fails Damaged { file: "000000002.json", .. }
+}
