@@ -1,0 +1,56 @@
+// Takes events from a folder that other programs drop files into, with one JSON object on each
+// line.
+import io
+import ./events { Event }
+
+// In a flood, this many files share one save to the journal.
+const files_per_batch = 500
+
+// Passes on the events of every file that's waiting. A crash may make it pass some on again.
+pub fn drain<E>(
+  folder: Path,
+  rejected: Path,
+  read_line: fn([u8]) -> Event?,
+  record: fn(List<Event>) fails E,
+) {
+  // A name with a leading dot is a file that's still being written.
+  waiting =
+    io.list(folder).filter(entry => entry.stat.kind is :file and not entry.name.starts_with("."))
+  for group in waiting.chunks(files_per_batch) {
+    var found = List<Event>(), is_clean = List<Bool>()
+    for entry in group {
+      is_clean.push(read_file("{folder}/{entry.name}", read_line, edit found))
+    }
+
+    if not found.is_empty() { record(found) }
+
+    for at, entry in group {
+      file: Path = "{folder}/{entry.name}"
+      if is_clean[at] {
+        io.remove(file, durable: false)
+      } else {
+        set_aside(file, entry.name, rejected)
+      }
+    }
+  }
+}
+
+// Adds the file's good lines to `found`, and returns whether those were all of them.
+fn read_file(file: Path, read_line: fn([u8]) -> Event?, edit found: List<Event>) -> Bool {
+  contents = io.read(file) catch io.Error { reason: :denied | :missing, .. } { return false }
+  var is_clean = true
+  for line in contents.split('\n') {
+    if line.trim().is_empty() { continue }
+    if read_line(line) is some(event) { found.push(event) } else { is_clean = false }
+  }
+
+  is_clean
+}
+
+fn set_aside(file: Path, name: Str, rejected: Path) {
+  // The time keeps it apart from any earlier file of the same name.
+  folder: Path = "{rejected}/{Clock.now().ms()}"
+  io.make_folders(folder)
+  io.rename(file, "{folder}/{name}") catch io.Error { reason: :missing, .. } { return }
+  Log.line("couldn't read all of {name}, so it's now in {folder.display()}")
+}

@@ -1,0 +1,36 @@
+import system { FakeDisk, FakeLog }
+import ./events { Sms }
+import ./sample { ama, minute }
+
+with Fs, Disk, FileInfo, FileControl = FakeDisk.new(), Log = FakeLog.new()
+
+data JournalIsFull {}
+
+fn read_good(line: [u8]) -> Event? {
+  if line.starts_with("good") { :text(Sms { from: ama, sent: minute(0), text: "" }) } else { none }
+}
+
+// Returns the size of each batch.
+fn drained() -> List<Int> {
+  var sizes = List<Int>()
+  drain("inbox", "rejected", read_good, found => sizes.push(found.size))
+  sizes
+}
+
+test "a flood is taken in batches, and unfinished files are left alone" {
+  for number in 0..501 { Fs.files["inbox/{number}"] = "good\r\n\n".bytes }
+  Fs.files["inbox/.unfinished"] = "go".bytes
+  expect drained() == [500, 1] and io.list_names("inbox") == [".unfinished"]
+}
+
+test "a file with a bad line is kept, and its good lines still count" {
+  Fs.files["inbox/a"] = "good\nbad\ngood".bytes
+  expect drained() == [2] and drained() == []
+  expect Fs.files.keys().any(name => name.starts_with("rejected/") and name.ends_with("/a"))
+}
+
+test "a file stays until its events are recorded" {
+  Fs.files["inbox/a"] = "good".bytes
+  expect drain("inbox", "rejected", read_good, _ => fail JournalIsFull {}) fails JournalIsFull {}
+  expect drained() == [1]
+}
