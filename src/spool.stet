@@ -10,7 +10,7 @@ const files_per_batch = 500
 pub fn drain<E>(
   folder: Path,
   rejected: Path,
-  read_line: fn([u8]) -> Event?,
+  read_line: fn(Str) -> Event?,
   record: fn(List<Event>) fails E,
 ) {
   // A name with a leading dot is a file that's still being written.
@@ -36,12 +36,16 @@ pub fn drain<E>(
 }
 
 // Adds the file's good lines to `found`, and returns whether those were all of them.
-fn read_file(file: Path, read_line: fn([u8]) -> Event?, edit found: List<Event>) -> Bool {
+fn read_file(file: Path, read_line: fn(Str) -> Event?, edit found: List<Event>) -> Bool {
   contents = io.read(file) catch io.Error { reason: :denied | :missing, .. } { return false }
   var is_clean = true
   for line in contents.split('\n') {
     if line.trim().is_empty() { continue }
-    if read_line(line) is some(event) { found.push(event) } else { is_clean = false }
+    if line.utf8() is some(text) and read_line(text) is some(event) {
+      found.push(event)
+    } else {
+      is_clean = false
+    }
   }
 
   is_clean

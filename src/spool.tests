@@ -6,7 +6,7 @@ with Fs, Disk, FileInfo, FileControl = FakeDisk.new(), Log = FakeLog.new()
 
 data JournalIsFull {}
 
-fn read_good(line: [u8]) -> Event? {
+fn read_good(line: Str) -> Event? {
   if line.starts_with("good") { :text(Sms { from: ama, sent: minute(0), text: "" }) } else { none }
 }
 

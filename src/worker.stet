@@ -1,0 +1,91 @@
+// The worker's tasks. They share one tally, and change it only through `record`.
+import io
+import json
+import semaphore
+import tasks
+import time
+import ./events { Batch, Event, Sms }
+import ./folder { Folder }
+import ./journal
+import ./query { Timing }
+import ./snapshot
+import ./spool
+import ./tally { Outcome, Tally }
+
+pub data Options { timing: Timing, snapshot_every: Duration }
+
+pub data AlreadyRunning {}
+
+const poll_every = 1s
+
+type State { count: Tally, batches: Int = 0 }
+
+shared port Desk = State { next_batch, apply, totals }
+
+// Batches are saved one at a time, so that the journal has them in the order that they're applied.
+shared port JournalTurn = semaphore.Semaphore
+
+fn State.next_batch(self) -> Int { @batches + 1 }
+
+fn State.apply(edit self, batch: Batch) -> List<Outcome> {
+  @batches += 1
+  batch.events.map(event => @count.apply(event, batch.at))
+}
+
+fn State.totals(self, now: Moment) -> Text { snapshot.render(@count, now) }
+
+// Works until it's canceled, or until a file can't be saved.
+pub fn run(home: Folder, options: Options) {
+  var state = State { count: Tally(home.read_election(), options.timing) }
+  _lock = io.lock(home.lock(), 0s) catch io.Error { reason: :busy, .. } { fail AlreadyRunning {} }
+  journal.replay(home.journal(), batch => { _ = state.apply(batch) })
+  io.make_folders(home.inbox())
+  io.make_folders(home.snapshots())
+
+  with Desk = take state, JournalTurn = semaphore.Semaphore.new(1) {
+    _ = tasks.all(
+      () => repeat(poll_every, () => take_texts(home)),
+      () => repeat(options.snapshot_every, () => publish_totals(home)),
+    ) catch e {
+      // A cancel also makes file calls fail, which isn't worth reporting.
+      if not tasks.is_canceled() { fail e }
+    }
+
+    tasks.uncanceled(forever, () => publish_totals(home))
+  }
+}
+
+fn repeat<E>(pause: Duration, work: fn() fails E) {
+  work()
+  while tasks.sleep(pause) is :woke { work() }
+}
+
+fn record(home: Folder, take happened: List<Event>) {
+  // Nothing is published or asked on the strength of an event that a crash could lose.
+  claim before Desk.apply(applied) { journal.save(batch: applied) returned _ }
+
+  semaphore.with_permit(JournalTurn, () => {
+    batch = Batch { at: Clock.now(), events: happened }
+    journal.save(home.journal(), Desk.next_batch(), batch)
+    for at, outcome in Desk.apply(batch) { log_if_ignored(batch.events[at], outcome) }
+  })
+}
+
+fn log_if_ignored(event: Event, outcome: Outcome) {
+  if event is :text(sms) and outcome is :unknown_phone {
+    Log.line("ignored a text from {sms.from}, who isn't an observer")
+  }
+}
+
+fn take_texts(home: Folder) {
+  spool.drain(home.inbox(), home.rejected(), read_sms, found => record(home, found))
+}
+
+fn read_sms(line: Str) -> Event? { :text(try json.try_decode<Sms>(line)) }
+
+fn publish_totals(home: Folder) {
+  now = Clock.now()
+  totals = Desk.totals(now)
+  io.save("{home.snapshots()}/{time.format(now).replace(":", "")}.csv", totals)
+  io.save(home.totals(), totals)
+}
