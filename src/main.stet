@@ -5,16 +5,19 @@ import sockets
 import system
 import ./election { BadRoster }
 import ./folder { Folder }
+import ./gateway { Gateway }
 import ./journal { Damaged }
 import ./query { Timing }
 import ./worker { AlreadyRunning }
 
 // Counts the results that election observers send by text.
 type Command =
-  | run(folder: cli.File, Run)  // take in texts and publish totals, until stopped
+  // take in texts, chase corrections and publish totals, until stopped
+  | run(folder: cli.File, Run)
 
 data Run {
   snapshot_every: Wait = 1m,   // the time between snapshots
+  text_gap: Wait = 2s,         // the least time between outgoing texts
   part_wait: Wait = 3m,        // how long to wait for a report's other parts before asking
   escalate_after: Wait = 30m,  // how long a problem may stay open before the clerks get it
 }
@@ -27,12 +30,18 @@ Run is cli.Cli
 const shutdown_grace = 30s
 
 fn run_worker(home: Folder, run: Run) {
+  channel = Gateway.from_env()
   options = worker.Options {
     timing: Timing { part_wait: run.part_wait, escalate_after: run.escalate_after },
     snapshot_every: run.snapshot_every,
+    text_gap: run.text_gap,
   }
 
-  _ = sockets.until_signal([:int, :term, :hup], shutdown_grace, () => worker.run(home, options))
+  _ = sockets.until_signal(
+    [:int, :term, :hup],
+    shutdown_grace,
+    () => worker.run(home, channel, options),
+  )
 }
 
 fn perform(command: Command) {

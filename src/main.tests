@@ -1,10 +1,29 @@
 // These tests run the real main on a simulated machine.
 import json
-import server/scenarios { HostProcess, read_file, run_command, start_command, wait, write_file }
+import server/scenarios {
+  FakeResponse, HostProcess, PeerRequest, Peers, peer_address, read_file, run_command, set_peer,
+  start_command, wait, write_file,
+}
 import ./events { Sms }
 import ./sample { ama, esi, yaw }
 
-with scenarios
+data Delivered { to: Text, text: Text }
+
+// `delivered` has one text for each idempotency key.
+shared type FakeGateway { delivered: Map<Text, Delivered> = Map(), times: List<Moment> = [] }
+
+FakeGateway is Peers {
+  fn respond(edit self, request: PeerRequest) -> FakeResponse {
+    expect request.route == ["POST", "messages"]
+    expect request.header("authorization") == "Bearer secret"
+    key = request.header("idempotency-key") else panic("every question has a key")
+    @delivered[key] = Delivered { to: request.text_at("to"), text: request.text_at("text") }
+    @times.push(request.at)
+    FakeResponse {}
+  }
+}
+
+with scenarios, Peers = FakeGateway {}
 
 const ga01 = "GA01 ADO 10 BOA 20 REJ 1 TOTAL 31"
 
@@ -14,7 +33,8 @@ fn with_election(scene: fn()) {
     ("vote/stations.csv", sample.stations.bytes),
     ("vote/observers.csv", sample.observers.bytes),
   ]
-  scenarios.run(main, autostart: false, files: files, scene)
+  settings: [Str] = ["SMS_URL={peer_address("sms")}", "SMS_TOKEN=secret"]
+  scenarios.run(main, autostart: false, settings: settings, files: files, scene)
 }
 
 fn start_worker() -> HostProcess { start_command("run vote --snapshot-every 5s") }
@@ -103,5 +123,68 @@ test "it says why it can't start" {
     expect run_command("run vote").stderr.contains("the journal is damaged at 000000001.json")
     write_file("vote/stations.csv", "{sample.stations}GA01,Volta,5\n")
     expect run_command("run vote").stderr == "tally: stations.csv: GA01 is listed twice\n"
+  })
+}
+
+fn recipients() -> List<Text> { Peers.delivered.values().map(question => question.to) }
+
+test "a wrong sum is questioned, and the correction counts" {
+  with_election(() => {
+    drop_text("a", ama, "GA01 ADO 10 BOA 2 REJ 1 TOTAL 31")
+    process = start_worker()
+    wait(10s)
+    expect recipients() == [ama] and national() == "0 0 0 0"
+    expect Peers.delivered.values()[0].text.contains("add up to 13, but TOTAL is 31")
+    drop_text("b", ama, ga01)
+    wait(10s)
+    expect Peers.times.size == 1 and national() == "10 20 1 31"
+    stop(process)
+  })
+}
+
+test "questions keep their distance, even across a restart" {
+  with_election(() => {
+    for at, from in [yaw, ama, esi] { drop_text("{at}", from, "hello") }
+    first = start_worker()
+    wait(2500ms)
+    stop(first)
+    second = start_worker()
+    wait(10s)
+    expect recipients() == [yaw, ama, esi] and Peers.times.size == 3
+    for at in 1..3 { expect Peers.times[at] - Peers.times[at - 1] >= 2s }
+    stop(second)
+  })
+}
+
+test "a broken gateway holds up only the questions, and each arrives once in the end" {
+  fault = each(scenarios.PeerResponse.stall, :down, :status(401), :status(503), :late(1s))
+  with_election(() => {
+    set_peer("sms", fault)
+    drop_text("a", esi, "hello")
+    process = start_worker()
+    wait(3s)
+    drop_text("b", ama, ga01)
+    wait(3s)
+    expect national() == "10 20 1 31"
+    set_peer("sms", :ok)
+    wait(1m)
+    expect recipients() == [esi]
+    stop(process)
+  })
+}
+
+test "a gateway that asks for a pause gets one" {
+  with_election(() => {
+    busy = scenarios.Behavior { response: :status(429), headers: [("retry-after", "60")] }
+    scenarios.set_peer_behavior("sms", busy)
+    for from in [ama, esi] { drop_text(from, from, "hello") }
+    process = start_worker()
+    wait(3s)
+    set_peer("sms", :ok)
+    wait(55s)
+    expect recipients().is_empty()
+    wait(10s)
+    expect recipients() == [esi, ama]
+    stop(process)
   })
 }

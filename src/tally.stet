@@ -52,7 +52,7 @@ pub fn Tally.next_question(self, now: Moment) -> Question? {
   var oldest: (Size, Query)? = none
   for at, contact in @contacts {
     open = contact.query else continue
-    if oldest is some((_, best)) and best.ask_at <= open.ask_at { continue }
+    if oldest is some((_, best)) and (best.ask_at, best.id) <= (open.ask_at, open.id) { continue }
     if open.is_due(now) { oldest = (at, open) }
   }
 

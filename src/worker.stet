@@ -4,15 +4,16 @@ import json
 import semaphore
 import tasks
 import time
-import ./events { Batch, Event, Sms }
+import ./events { Attempt, Batch, Event, Sms }
 import ./folder { Folder }
+import ./gateway { Gateway }
 import ./journal
 import ./query { Timing }
 import ./snapshot
 import ./spool
-import ./tally { Outcome, Tally }
+import ./tally { Outcome, Question, Tally }
 
-pub data Options { timing: Timing, snapshot_every: Duration }
+pub data Options { timing: Timing, snapshot_every: Duration, text_gap: Duration }
 
 pub data AlreadyRunning {}
 
@@ -20,7 +21,7 @@ const poll_every = 1s
 
 type State { count: Tally, batches: Int = 0 }
 
-shared port Desk = State { next_batch, apply, totals }
+shared port Desk = State { next_batch, apply, next_question, totals }
 
 // Batches are saved one at a time, so that the journal has them in the order that they're applied.
 shared port JournalTurn = semaphore.Semaphore
@@ -32,10 +33,12 @@ fn State.apply(edit self, batch: Batch) -> List<Outcome> {
   batch.events.map(event => @count.apply(event, batch.at))
 }
 
+fn State.next_question(self, now: Moment) -> Question? { @count.next_question(now) }
+
 fn State.totals(self, now: Moment) -> Text { snapshot.render(@count, now) }
 
 // Works until it's canceled, or until a file can't be saved.
-pub fn run(home: Folder, options: Options) {
+pub fn run(home: Folder, channel: Gateway, options: Options) {
   var state = State { count: Tally(home.read_election(), options.timing) }
   _lock = io.lock(home.lock(), 0s) catch io.Error { reason: :busy, .. } { fail AlreadyRunning {} }
   journal.replay(home.journal(), batch => { _ = state.apply(batch) })
@@ -45,6 +48,7 @@ pub fn run(home: Folder, options: Options) {
   with Desk = take state, JournalTurn = semaphore.Semaphore.new(1) {
     _ = tasks.all(
       () => repeat(poll_every, () => take_texts(home)),
+      () => ask_questions(home, channel, options.text_gap),
       () => repeat(options.snapshot_every, () => publish_totals(home)),
     ) catch e {
       // A cancel also makes file calls fail, which isn't worth reporting.
@@ -82,6 +86,29 @@ fn take_texts(home: Folder) {
 }
 
 fn read_sms(line: Str) -> Event? { :text(try json.try_decode<Sms>(line)) }
+
+fn ask_questions(home: Folder, channel: Gateway, gap: Duration) {
+  // It pauses first, since an earlier run may only just have sent a text.
+  var pause = gap
+  while tasks.sleep(pause) is :woke {
+    question = Desk.next_question(Clock.now()) else {
+      pause = poll_every
+      continue
+    }
+
+    // A shutdown waits for this, so that the next run knows that the question was sent.
+    pause = max(gap, tasks.uncanceled(forever, () => ask(home, channel, question)))
+  }
+}
+
+// Returns how long the gateway wants to be left alone.
+fn ask(home: Folder, channel: Gateway, question: Question) -> Duration {
+  receipt = channel.send(question)
+  record(home, [
+    :attempt(Attempt { to: question.to, question: question.id, delivery: receipt.delivery }),
+  ])
+  receipt.pause
+}
 
 fn publish_totals(home: Folder) {
   now = Clock.now()

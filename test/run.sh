@@ -20,11 +20,17 @@ wait_for_text() {
   exit 1
 }
 
-"$PROGRAM" run vote --snapshot-every 200ms &
+python3 "$(dirname "$0")/../demo/gateway.py" "$PORT" > sent &
+gateway=$!
+trap 'kill $gateway' EXIT
+wait_for_text sent listening
+
+SMS_URL=$URL SMS_TOKEN=test "$PROGRAM" run vote --snapshot-every 200ms --text-gap 100ms &
 worker=$!
-trap 'kill $worker' EXIT
+trap 'kill $gateway $worker' EXIT
+wait_for_text sent '+233240000004: AS01: The votes and REJ add up to 11, but TOTAL is 12'
 wait_for_text vote/totals.csv 'National,50.0%,.*,10,20,1,31$'
 
-trap - EXIT
+trap 'kill $gateway' EXIT
 kill $worker
 wait $worker

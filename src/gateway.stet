@@ -1,0 +1,37 @@
+// Sends questions through the SMS gateway.
+import json
+import web
+import ./query { Delivery }
+import ./tally { Question }
+
+pub type Gateway { api: web.Client }
+
+// `pause` is how long the gateway has asked to be left alone.
+pub data Receipt { delivery: Delivery, pause: Duration = 0s }
+
+pub fn Gateway.from_env() -> Gateway {
+  Gateway { api: web.from_env(url: "SMS_URL", bearer: "SMS_TOKEN") }
+}
+
+// Makes one attempt. If its reply is lost, the key lets the gateway drop the next one.
+pub fn Gateway.send(self, question: Question) -> Receipt {
+  body = json.object().put("to", question.to).put("text", question.text).finish()
+  call = web.Request {
+    method: "POST",
+    headers: [("idempotency-key", question.key)],
+    body: :json(body),
+    status_only: true,
+  }
+
+  reply = @api.send("/messages", call)
+  match web.verdict(call, reply) {
+    :done(_) => Receipt { delivery: :sent }
+    :give_up(e, _) | :retry(e) | :busy(e) | :outcome_unknown(e) => {
+      Log.line("couldn't text {question.to}: {e}")
+
+      // Any other failure, such as a wrong token, isn't about this text and may be put right.
+      is_refused = reply.status() is some(400 | 422)
+      Receipt { delivery: if is_refused { :refused } else { :waiting }, pause: e.wait() }
+    }
+  }
+}
