@@ -9,6 +9,7 @@ pub fn Folder.rejected(self) -> Path { "{@top}/rejected" }
 pub fn Folder.journal(self) -> Path { "{@top}/journal" }
 pub fn Folder.snapshots(self) -> Path { "{@top}/snapshots" }
 pub fn Folder.totals(self) -> Path { "{@top}/totals.csv" }
+pub fn Folder.calls(self) -> Path { "{@top}/calls.csv" }
 pub fn Folder.lock(self) -> Path { "{@top}/lock" }
 
 pub fn Folder.read_election(self) -> Election {

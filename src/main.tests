@@ -1,4 +1,5 @@
 // These tests run the real main on a simulated machine.
+import csv
 import json
 import server/scenarios {
   FakeResponse, HostProcess, PeerRequest, Peers, peer_address, read_file, run_command, set_peer,
@@ -185,6 +186,27 @@ test "a gateway that asks for a pause gets one" {
     expect recipients().is_empty()
     wait(10s)
     expect recipients() == [esi, ama]
+    stop(process)
+  })
+}
+
+// Each call on the clerks' list, as a name and a reason.
+fn calls() -> List<Text> {
+  listed = read_file("vote/calls.csv") else panic("the worker has started")
+  csv.rows(listed, ',')[1..].map(row => "{row[2]} {row[4]}")
+}
+
+test "the clerks get an undeliverable question at once, and an unanswered one later" {
+  with_election(() => {
+    set_peer("sms", :status(400))
+    for from in [ama, esi] { drop_text(from, from, "hello") }
+    process = start_command("run vote --escalate-after 1m")
+    wait(3s)
+    set_peer("sms", :ok)
+    wait(50s)
+    expect calls() == ["Ama undeliverable"] and recipients() == [esi]
+    wait(15s)
+    expect calls() == ["Ama undeliverable", "Esi unanswered"]
     stop(process)
   })
 }

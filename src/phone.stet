@@ -15,6 +15,9 @@ pub fn Phone.read(spelling: Str) -> Phone? {
   none
 }
 
+// As it's written in Ghana, such as 024 123 4567.
+pub fn Phone.for_dialing(self) -> Text { "0{@number[4..6]} {@number[6..9]} {@number[9..]}" }
+
 test "every spelling of a number is the same phone" {
   spelling = each("+233241234567", "233241234567", "00233241234567", "024 123-4567")
   expect Phone.read(spelling)?.number == "+233241234567"

@@ -129,3 +129,7 @@ pub fn figures_of(sheet: Sheet, candidates: [Text]) -> List<Figure> {
   figures.push(Figure { label: total_label, count: sheet.total })
   figures
 }
+
+pub fn text_of(sheet: Sheet, candidates: [Text]) -> Text {
+  figures_of(sheet, candidates).map(figure => "{figure.label} {figure.count}").join(" ")
+}

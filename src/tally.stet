@@ -47,6 +47,10 @@ pub fn Tally.standing_of(self, station: Size) -> Standing {
   standing.decide(none, @sheets_of(station), has_texts)
 }
 
+pub fn Tally.has_conflict(self, station: Size) -> Bool {
+  standing.has_conflict(none, @sheets_of(station))
+}
+
 // Returns the question that has been due for longest.
 pub fn Tally.next_question(self, now: Moment) -> Question? {
   var oldest: (Size, Query)? = none

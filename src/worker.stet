@@ -4,6 +4,7 @@ import json
 import semaphore
 import tasks
 import time
+import ./calls
 import ./events { Attempt, Batch, Event, Sms }
 import ./folder { Folder }
 import ./gateway { Gateway }
@@ -18,10 +19,11 @@ pub data Options { timing: Timing, snapshot_every: Duration, text_gap: Duration 
 pub data AlreadyRunning {}
 
 const poll_every = 1s
+const list_calls_every = 5s
 
 type State { count: Tally, batches: Int = 0 }
 
-shared port Desk = State { next_batch, apply, next_question, totals }
+shared port Desk = State { next_batch, apply, next_question, totals, call_list }
 
 // Batches are saved one at a time, so that the journal has them in the order that they're applied.
 shared port JournalTurn = semaphore.Semaphore
@@ -37,6 +39,8 @@ fn State.next_question(self, now: Moment) -> Question? { @count.next_question(no
 
 fn State.totals(self, now: Moment) -> Text { snapshot.render(@count, now) }
 
+fn State.call_list(self, now: Moment) -> Text { calls.render(@count, now) }
+
 // Works until it's canceled, or until a file can't be saved.
 pub fn run(home: Folder, channel: Gateway, options: Options) {
   var state = State { count: Tally(home.read_election(), options.timing) }
@@ -49,13 +53,17 @@ pub fn run(home: Folder, channel: Gateway, options: Options) {
     _ = tasks.all(
       () => repeat(poll_every, () => take_texts(home)),
       () => ask_questions(home, channel, options.text_gap),
+      () => repeat(list_calls_every, () => publish_calls(home)),
       () => repeat(options.snapshot_every, () => publish_totals(home)),
     ) catch e {
       // A cancel also makes file calls fail, which isn't worth reporting.
       if not tasks.is_canceled() { fail e }
     }
 
-    tasks.uncanceled(forever, () => publish_totals(home))
+    tasks.uncanceled(forever, () => {
+      publish_calls(home)
+      publish_totals(home)
+    })
   }
 }
 
@@ -109,6 +117,8 @@ fn ask(home: Folder, channel: Gateway, question: Question) -> Duration {
   ])
   receipt.pause
 }
+
+fn publish_calls(home: Folder) { io.save(home.calls(), Desk.call_list(Clock.now())) }
 
 fn publish_totals(home: Folder) {
   now = Clock.now()
