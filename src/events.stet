@@ -8,10 +8,14 @@ pub data Sms { from: Text, sent: Moment, text: Text }
 // How an attempt to send a question ended.
 pub data Attempt { to: Text, question: Size, delivery: Delivery }
 
-pub type Event = text(Sms) | attempt(Attempt)
+pub type Verdict = confirm(figures: Text) | exclude
+pub data Ruling { station: Text, verdict: Verdict, clerk: Text, made: Moment }
+
+pub type Event = text(Sms) | attempt(Attempt) | ruling(Ruling)
 
 pub data Batch { at: Moment, events: List<Event> }
 
 pub Sms is Json
+pub Ruling is Json
 pub Event is Json { tag = :member("type") }
 pub Batch is Json { is_saved = true }

@@ -54,13 +54,13 @@ fn read_position(marker: Str) -> Position? {
   if number <= of { Position { number, of } } else { none }
 }
 
-spec fn is_as_typed(figures: [Figure], words: [Text]) -> Bool {
+pub spec fn is_as_typed(figures: [Figure], words: [Text]) -> Bool {
   2 * figures.size <= words.size and every at, figure in figures {
     words[2 * at] == figure.label and words[2 * at + 1].bytes.parse_digits(10) == figure.count
   }
 }
 
-fn read_figures(words: [Text], labels: [Text]) -> Content {
+pub fn read_figures(words: [Text], labels: [Text]) -> Content {
   // No word is skipped, and each count is just the digits that follow its label.
   claim if result is :figures(found) { 2 * found.size == words.size and is_as_typed(found, words) }
 

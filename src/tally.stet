@@ -1,11 +1,12 @@
 // The state of the count. It uses no ports: events and the time are passed in.
 import ./election { Election }
-import ./events { Attempt, Event, Sms }
+import ./events { Attempt, Event, Ruling, Sms }
 import ./query { Query, Timing }
 import ./report
+import ./rulings
 import ./sheet { Sheet }
-import ./standing { Standing }
-import ./thread { Form, Thread }
+import ./standing { Decision, Standing }
+import ./thread { Dated, Form, Thread }
 import ./wording
 
 pub data Contact { thread: Thread, query: Query? = none }
@@ -17,10 +18,13 @@ pub type Tally {
   pub readonly contacts: List<Contact>,
   // The observers at each of the election's stations.
   pub readonly teams: List<List<Size>>,
-  seen_texts: Set<Sms> = Set(),
+  // The clerks' latest decision about each station that has one.
+  decisions: Map<Size, Decision> = Map(),
+  // Every text and ruling so far, since one may be delivered again.
+  seen: Set<Event> = Set(),
 }
 
-pub type Outcome = applied | duplicate | unknown_phone
+pub type Outcome = applied | duplicate | unknown_phone | bad_ruling(reason: Text)
 
 // `key` is the same each time that this question is tried, even after a restart.
 pub data Question { id: Size, key: Text, to: Text, text: Text }
@@ -36,19 +40,21 @@ pub fn Tally.new(take election: Election, timing: Timing) -> Tally {
 }
 
 pub fn Tally.apply(edit self, event: Event, now: Moment) -> Outcome {
+  if event is :text(_) | :ruling(_) and not @seen.add(event) { return :duplicate }
   match event {
     :text(sms) => @receive(sms, now)
+    :ruling(ruling) => @rule(ruling, now)
     :attempt(attempt) => @note_attempt(attempt, now)
   }
 }
 
 pub fn Tally.standing_of(self, station: Size) -> Standing {
   has_texts = @teams[station].any(observer => not @contacts[observer].thread.is_empty())
-  standing.decide(none, @sheets_of(station), has_texts)
+  standing.decide(@decisions.get(station), @sheets_of(station), has_texts)
 }
 
 pub fn Tally.has_conflict(self, station: Size) -> Bool {
-  standing.has_conflict(none, @sheets_of(station))
+  standing.has_conflict(@decisions.get(station), @sheets_of(station))
 }
 
 // Returns the question that has been due for longest.
@@ -75,7 +81,6 @@ fn Tally.sheets_of(self, station: Size) -> List<Sheet> {
 }
 
 fn Tally.receive(edit self, sms: Sms, now: Moment) -> Outcome {
-  if not @seen_texts.add(sms) { return :duplicate }
   observer = @election.find_observer(sms.from) else return :unknown_phone
   if is_courtesy(sms.text) { return :applied }
 
@@ -84,10 +89,31 @@ fn Tally.receive(edit self, sms: Sms, now: Moment) -> Outcome {
   form = Form { candidates: @election.candidates, registered: station.registered }
 
   // A text that's dated in the future would otherwise outrank every correction to it.
-  @contacts[observer].thread.add(min(sms.sent, now), reading, form)
+  @contacts[observer].thread.add(Dated { sent: min(sms.sent, now), received: now, reading }, form)
 
   // Strangers' texts are numbered too, so that ids stay the same when the roster is corrected.
-  @contacts[observer].follow_up(@seen_texts.size, now, @timing)
+  @contacts[observer].follow_up(@seen.size, now, @timing)
+  :applied
+}
+
+fn Tally.rule(edit self, ruling: Ruling, now: Moment) -> Outcome {
+  (station, decision) = rulings.interpret(ruling, @election) catch e {
+    return :bad_ruling(e.reason)
+  }
+
+  @decisions[station] = decision
+
+  // It settles only the texts that the clerk could have known about.
+  form = Form {
+    candidates: @election.candidates,
+    registered: @election.stations[station].registered,
+  }
+
+  for observer in @teams[station] {
+    @contacts[observer].thread.set_aside(ruling.made, form)
+    @contacts[observer].follow_up(@seen.size, now, @timing)
+  }
+
   :applied
 }
 

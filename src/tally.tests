@@ -62,3 +62,44 @@ test "thanks need no answer, but other words do" {
   deliver(edit tally, 1, ama, "Ok but my figures were wrong")
   expect tally.next_question(minute(1))?.to == ama
 }
+
+fn ruling_at(made: Int, verdict: events.Verdict) -> Event {
+  :ruling(Ruling { station: "ga01", verdict, clerk: "Efua", made: minute(made) })
+}
+
+const confirmed = events.Verdict.confirm("ADO 10 BOA 20 REJ 1 TOTAL 31")
+
+test "a ruling settles a conflict and closes the station's questions" {
+  var tally = empty_tally()
+  deliver(edit tally, 0, ama, good)
+  deliver(edit tally, 0, kofi, swapped)
+  deliver(edit tally, 1, kofi, wrong_sum)
+  expect tally.apply(ruling_at(2, confirmed), minute(2)) is :applied
+  expect tally.counted() == 10 and not tally.has_conflict(0)
+  expect tally.next_question(minute(2)) is none
+}
+
+test "a report that the clerk couldn't have seen is a new conflict, but the ruling stands" {
+  var tally = empty_tally()
+  is_ruling_held_up = each(false, true)
+  if not is_ruling_held_up { _ = tally.apply(ruling_at(2, confirmed), minute(2)) }
+  deliver(edit tally, 3, kofi, swapped)
+  _ = tally.apply(ruling_at(2, confirmed), minute(4))
+  expect tally.counted() == 10 and tally.has_conflict(0)
+}
+
+test "a later ruling replaces an earlier one, even if that's delivered again" {
+  var tally = empty_tally()
+  for event in [ruling_at(1, confirmed), ruling_at(2, :exclude), ruling_at(1, confirmed)] {
+    _ = tally.apply(event, minute(2))
+  }
+
+  expect tally.standing_of(0) is :excluded
+}
+
+test "a ruling that doesn't add up changes nothing" {
+  var tally = empty_tally()
+  deliver(edit tally, 0, ama, good)
+  wrong = ruling_at(1, :confirm("ADO 99 BOA 20 REJ 1 TOTAL 31"))
+  expect tally.apply(wrong, minute(1)) is :bad_ruling(_) and tally.counted() == 10
+}

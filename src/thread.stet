@@ -6,7 +6,7 @@ import ./sheet { Count, Sheet }
 // What a station's report is checked against.
 pub data Form { candidates: [Text], registered: Count }
 
-data Dated { sent: Moment, reading: Reading }
+pub data Dated { sent: Moment, received: Moment, reading: Reading }
 
 pub type Thread { texts: List<Dated> = [], draft: Draft = Draft {} }
 
@@ -23,11 +23,19 @@ pub fn Thread.sheet(self) -> Sheet? { @draft.sheet }
 // What's wrong with the texts that were sent since then.
 pub fn Thread.problem(self) -> Problem? { @draft.problem }
 
-pub fn Thread.add(edit self, sent: Moment, reading: Reading, form: Form) {
-  at = @texts.partition_point(text => text.sent <= sent)
-  @texts.insert(at, Dated { sent, reading })
-  if at == @texts.size - 1 { return @draft.add(reading, form) }
+pub fn Thread.add(edit self, new: Dated, form: Form) {
+  at = @texts.partition_point(text => text.sent <= new.sent)
+  @texts.insert(at, new)
+  if at == @texts.size - 1 { @draft.add(new.reading, form) } else { @read_again(form) }
+}
 
+// Forgets the texts that had been received by that time.
+pub fn Thread.set_aside(edit self, until: Moment, form: Form) {
+  @texts.retain(text => text.received > until)
+  @read_again(form)
+}
+
+fn Thread.read_again(edit self, form: Form) {
   @draft = Draft {}
   for text in @texts { @draft.add(text.reading, form) }
 }

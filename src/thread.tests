@@ -17,7 +17,8 @@ table Sms        | text: Str {
 
 fn Thread.receive(edit self, second: Int, sms: Sms) {
   form = Form { candidates, registered: 500 }
-  @add(Moment.from_seconds(second), report.read_text(sms.text, "GA01", labels), form)
+  sent = Moment.from_seconds(second)
+  @add(Dated { sent, received: sent, reading: report.read_text(sms.text, "GA01", labels) }, form)
 }
 
 fn thread_of(texts: [Sms]) -> Thread {

@@ -1,0 +1,33 @@
+// Checks a clerk's ruling. Its figures have to pass the same checks as an observer's.
+import ./election { Election }
+import ./events { Ruling }
+import ./report { Position, Problem }
+import ./sheet { Sheet }
+import ./standing { Decision }
+import ./wording
+
+pub data BadRuling { reason: Text }
+
+// Returns the station that the ruling is about, and what it decides.
+pub fn interpret(ruling: Ruling, roster: Election) -> (Size, Decision) {
+  station = roster.find_station(ruling.station)
+    else fail BadRuling { reason: "There's no station {ruling.station}" }
+  match ruling.verdict {
+    :exclude => (station, :exclude)
+    :confirm(figures) => {
+      confirmed = read_sheet(figures, roster, station) catch problem {
+        fail BadRuling { reason: wording.describe(problem) }
+      }
+
+      (station, :confirm(confirmed))
+    }
+  }
+}
+
+fn read_sheet(text: Str, roster: Election, station: Size) -> Sheet {
+  match report.read_figures(report.words_of(text), roster.labels()) {
+    :typo(typo) => fail Problem.unreadable(Position {}, typo)
+    :figures(found) =>
+      report.assemble(found, roster.candidates, roster.stations[station].registered)
+  }
+}
