@@ -5,6 +5,7 @@ import ./election { Election }
 pub data Folder { top: Path }
 
 pub fn Folder.inbox(self) -> Path { "{@top}/inbox" }
+pub fn Folder.rulings(self) -> Path { "{@top}/rulings" }
 pub fn Folder.rejected(self) -> Path { "{@top}/rejected" }
 pub fn Folder.journal(self) -> Path { "{@top}/journal" }
 pub fn Folder.snapshots(self) -> Path { "{@top}/snapshots" }

@@ -3,17 +3,20 @@ import cli
 import io
 import sockets
 import system
+import ./clerk
 import ./election { BadRoster }
 import ./folder { Folder }
 import ./gateway { Gateway }
 import ./journal { Damaged }
 import ./query { Timing }
+import ./rulings { BadRuling }
 import ./worker { AlreadyRunning }
 
 // Counts the results that election observers send by text.
 type Command =
-  // take in texts, chase corrections and publish totals, until stopped
-  | run(folder: cli.File, Run)
+  | run(folder: cli.File, Run)                                       // work until stopped
+  | confirm(folder: cli.File, station: Text, figures: Text, Signed)  // set a station's figures
+  | exclude(folder: cli.File, station: Text, Signed)                 // leave a station out
 
 data Run {
   snapshot_every: Wait = 1m,   // the time between snapshots
@@ -22,10 +25,16 @@ data Run {
   escalate_after: Wait = 30m,  // how long a problem may stay open before the clerks get it
 }
 
+data Signed {
+  clerk: Name,  // who made the call, for the journal
+}
+
+type Name = Text where not it.is_blank(), "can't be blank"
 type Wait = Duration where it > 0s, "must be more than 0s"
 
 Command is cli.Cli
 Run is cli.Cli
+Signed is cli.Cli { clerk as "--clerk NAME" }
 
 const shutdown_grace = 30s
 
@@ -47,6 +56,10 @@ fn run_worker(home: Folder, run: Run) {
 fn perform(command: Command) {
   match command {
     :run(top, run) => run_worker(Folder { top: top.path() }, run)
+    :confirm(top, station, figures, signed) =>
+      clerk.submit(Folder { top: top.path() }, signed.clerk, station, :confirm(figures))
+    :exclude(top, station, signed) =>
+      clerk.submit(Folder { top: top.path() }, signed.clerk, station, :exclude)
   }
 }
 
@@ -55,6 +68,7 @@ fn main() -> u8 {
   perform(command) catch e {
     message: Text = match e {
       BadRoster(bad) => "{bad.file}: {bad.reason}"
+      BadRuling(bad) => "{bad.reason}, so nothing was saved"
       Damaged(bad) => "the journal is damaged at {bad.file}: {bad.reason}"
       AlreadyRunning(_) => "another worker is using this folder"
       else => "{e}"

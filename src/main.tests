@@ -6,7 +6,7 @@ import server/scenarios {
   start_command, wait, write_file,
 }
 import ./events { Sms }
-import ./sample { ama, esi, yaw }
+import ./sample { ama, esi, kofi, yaw }
 
 data Delivered { to: Text, text: Text }
 
@@ -208,5 +208,39 @@ test "the clerks get an undeliverable question at once, and an unanswered one la
     wait(15s)
     expect calls() == ["Ama undeliverable", "Esi unanswered"]
     stop(process)
+  })
+}
+
+const confirm_ga01 = `confirm vote GA01 "ADO 20 BOA 10 REJ 1 TOTAL 31" --clerk Efua`
+
+test "a clerk settles a conflict, and can take the station out again" {
+  with_election(() => {
+    drop_text("a", ama, ga01)
+    drop_text("b", kofi, "GA01 ADO 20 BOA 10 REJ 1 TOTAL 31")
+    process = start_worker()
+    wait(7s)
+    expect calls() == ["Ama conflict", "Kofi conflict"] and national() == "0 0 0 0"
+
+    expect run_command(confirm_ga01).stdout == "The ruling on GA01 is saved for the worker.\n"
+    wait(7s)
+    expect calls().is_empty() and national() == "20 10 1 31"
+
+    expect run_command("exclude vote GA01 --clerk Efua").exit_code == 0
+    wait(7s)
+    expect calls().is_empty() and national() == "0 0 0 0"
+    stop(process)
+  })
+}
+
+test "a clerk's slip is refused on the spot" {
+  with_election(() => {
+    expect run_command(confirm_ga01.replace("31", "13")) == scenarios.CommandResult {
+      exit_code: 1,
+      stderr: "tally: The votes and REJ add up to 31, but TOTAL is 13, so nothing was saved\n",
+    }
+
+    expect run_command("exclude vote XX01 --clerk Efua").stderr.contains("no station XX01")
+    expect run_command("exclude vote GA01").exit_code == 2
+    expect scenarios.count_writes_containing("Efua") == 0
   })
 }

@@ -5,7 +5,7 @@ import semaphore
 import tasks
 import time
 import ./calls
-import ./events { Attempt, Batch, Event, Sms }
+import ./events { Attempt, Batch, Event, Ruling, Sms }
 import ./folder { Folder }
 import ./gateway { Gateway }
 import ./journal
@@ -45,13 +45,15 @@ fn State.call_list(self, now: Moment) -> Text { calls.render(@count, now) }
 pub fn run(home: Folder, channel: Gateway, options: Options) {
   var state = State { count: Tally(home.read_election(), options.timing) }
   _lock = io.lock(home.lock(), 0s) catch io.Error { reason: :busy, .. } { fail AlreadyRunning {} }
-  journal.replay(home.journal(), batch => { _ = state.apply(batch) })
+  journal.replay(home.journal(), batch => log_ignored(batch, state.apply(batch)))
   io.make_folders(home.inbox())
+  io.make_folders(home.rulings())
   io.make_folders(home.snapshots())
 
   with Desk = take state, JournalTurn = semaphore.Semaphore.new(1) {
     _ = tasks.all(
       () => repeat(poll_every, () => take_texts(home)),
+      () => repeat(poll_every, () => take_rulings(home)),
       () => ask_questions(home, channel, options.text_gap),
       () => repeat(list_calls_every, () => publish_calls(home)),
       () => repeat(options.snapshot_every, () => publish_totals(home)),
@@ -79,13 +81,17 @@ fn record(home: Folder, take happened: List<Event>) {
   semaphore.with_permit(JournalTurn, () => {
     batch = Batch { at: Clock.now(), events: happened }
     journal.save(home.journal(), Desk.next_batch(), batch)
-    for at, outcome in Desk.apply(batch) { log_if_ignored(batch.events[at], outcome) }
+    log_ignored(batch, Desk.apply(batch))
   })
 }
 
-fn log_if_ignored(event: Event, outcome: Outcome) {
-  if event is :text(sms) and outcome is :unknown_phone {
-    Log.line("ignored a text from {sms.from}, who isn't an observer")
+fn log_ignored(batch: Batch, outcomes: [Outcome]) {
+  for at, event in batch.events {
+    if event is :text(sms) and outcomes[at] is :unknown_phone {
+      Log.line("ignored a text from {sms.from}, who isn't an observer")
+    } else if event is :ruling(ruling) and outcomes[at] is :bad_ruling(reason) {
+      Log.line("ignored a ruling on {ruling.station} by {ruling.clerk}: {reason}")
+    }
   }
 }
 
@@ -94,6 +100,12 @@ fn take_texts(home: Folder) {
 }
 
 fn read_sms(line: Str) -> Event? { :text(try json.try_decode<Sms>(line)) }
+
+fn take_rulings(home: Folder) {
+  spool.drain(home.rulings(), home.rejected(), read_ruling, found => record(home, found))
+}
+
+fn read_ruling(line: Str) -> Event? { :ruling(try json.try_decode<Ruling>(line)) }
 
 fn ask_questions(home: Folder, channel: Gateway, gap: Duration) {
   // It pauses first, since an earlier run may only just have sent a text.
