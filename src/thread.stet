@@ -42,7 +42,10 @@ fn Thread.read_again(edit self, form: Form) {
 
 fn Draft.add(edit self, reading: Reading, form: Form) {
   match reading {
-    :unplaced(problem) => @problem = problem
+    :unplaced(problem) => {
+      if @has_only_spares() { @parts.clear() }
+      @problem = problem
+    }
     :part(position, content) => {
       if @starts_over(position) { @parts = List.filled(position.of, none) }
       @parts[position.number - 1] = content
@@ -52,9 +55,11 @@ fn Draft.add(edit self, reading: Reading, form: Form) {
 }
 
 fn Draft.starts_over(self, position: Position) -> Bool {
-  // With no problem open, any parts that are held are spare copies from the last report.
-  @parts.size != position.of or (position.number == 1 and @problem is none)
+  @parts.size != position.of or (position.number == 1 and @has_only_spares())
 }
+
+// With no problem open, any parts that are held are spare copies from the last report.
+fn Draft.has_only_spares(self) -> Bool { @problem is none }
 
 fn Draft.review(edit self, form: Form) {
   var figures = List<Figure>(), missing = List<Int>()

@@ -57,7 +57,8 @@ test "a spare copy of a part raises no question" {
 test "a correction isn't finished with a part of the report before it" {
   plain = thread_of([:first, :second, :first_swapped])
   with_spare = thread_of([:first, :second, :second, :first_swapped])
-  for thread in [plain, with_spare] {
+  with_stray = thread_of([:first, :second, :second, :elsewhere, :first_swapped])
+  for thread in [plain, with_spare, with_stray] {
     expect thread.has_votes([10, 20]) and thread.problem() is some(:missing_parts([2], 2))
   }
 }
