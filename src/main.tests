@@ -1,6 +1,7 @@
 // These tests run the real main on a simulated machine.
 import csv
 import json
+import tasks
 import server/scenarios {
   FakeResponse, HostProcess, PeerRequest, Peers, peer_address, read_file, run_command, set_peer,
   start_command, wait, write_file,
@@ -242,5 +243,52 @@ test "a clerk's slip is refused on the spot" {
     expect run_command("exclude vote XX01 --clerk Efua").stderr.contains("no station XX01")
     expect run_command("exclude vote GA01").exit_code == 2
     expect scenarios.count_writes_containing("Efua") == 0
+  })
+}
+
+test "whatever fails while everyone works at once, nothing is lost or counted twice" {
+  set_time_limit(120s)
+  with_election(() => {
+    drop_text("a", yaw, "AS01 1/2 ADO 500 BOA 0")
+    drop_text("b", yaw, "AS01 2/2 REJ 0 TOTAL 500")
+    drop_text("c", esi, "GA02 ADO 1 BOA 1 REJ 1 TOTAL 4")
+    expect run_command(confirm_ga01).exit_code == 0
+
+    simulate(() => {
+      shaken = start_worker()
+      wait(3s)
+      shaken.signal(:term)
+      _ = shaken.wait_for_exit(1m)
+    })
+
+    process = start_command("run vote")
+    wait(40s)
+    stop(process)
+    expect national() == "520 10 1 531" and recipients() == [esi]
+  })
+}
+
+test "two clerks and an observer can all act at once" {
+  with_election(() => {
+    process = start_worker()
+    simulate(only: [], () => {
+      _ = tasks.all(
+        () => { expect run_command(confirm_ga01).exit_code == 0 },
+        () => {
+          expect run_command(confirm_ga01.replace("GA01", "GA02")).exit_code == 0
+        },
+        () => drop_text("a", yaw, "AS01 ADO 500 BOA 0 REJ 0 TOTAL 500"),
+      )
+      wait(3s)
+    })
+
+    expect scenarios.becomes_true(30s, () => national() == "540 20 2 562")
+    stop(process)
+
+    // The journal has to tell the same story.
+    restarted = start_worker()
+    wait(1s)
+    stop(restarted)
+    expect national() == "540 20 2 562"
   })
 }
