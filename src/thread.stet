@@ -8,36 +8,43 @@ pub data Form { candidates: [Text], registered: Count }
 
 pub data Dated { sent: Moment, received: Moment, reading: Reading }
 
-pub type Thread { texts: List<Dated> = [], draft: Draft = Draft {} }
+pub type Thread { history: List<Step> = [] }
+
+// A text, and the draft as that text left it.
+data Step { text: Dated, draft: Draft }
 
 // What the texts so far amount to. `parts` has a slot for each part of an unfinished report.
 type Draft { sheet: Sheet? = none, problem: Problem? = none, parts: List<Content?> = [] }
 
 pub fn Thread.new() -> Thread { Thread {} }
 
-pub fn Thread.is_empty(self) -> Bool { @texts.is_empty() }
+pub fn Thread.is_empty(self) -> Bool { @history.is_empty() }
 
 // The latest report that passed its checks.
-pub fn Thread.sheet(self) -> Sheet? { @draft.sheet }
+pub fn Thread.sheet(self) -> Sheet? { (try @history.last()).draft.sheet }
 
 // What's wrong with the texts that were sent since then.
-pub fn Thread.problem(self) -> Problem? { @draft.problem }
+pub fn Thread.problem(self) -> Problem? { (try @history.last()).draft.problem }
 
-pub fn Thread.add(edit self, new: Dated, form: Form) {
-  at = @texts.partition_point(text => text.sent <= new.sent)
-  @texts.insert(at, new)
-  if at == @texts.size - 1 { @draft.add(new.reading, form) } else { @read_again(form) }
+pub fn Thread.add(edit self, text: Dated, form: Form) {
+  start = @history.partition_point(step => step.text.sent <= text.sent)
+  var draft = if start == 0 { Draft {} } else { @history[start - 1].draft }
+  draft.add(text.reading, form)
+  @history.insert(start, Step { text, draft })
+
+  // The texts that overtook this one are read again, as far as it makes a difference to them.
+  for edit step in @history[start + 1..] {
+    draft.add(step.text.reading, form)
+    if draft == step.draft { return }
+    step.draft = draft
+  }
 }
 
 // Forgets the texts that had been received by that time.
 pub fn Thread.set_aside(edit self, until: Moment, form: Form) {
-  @texts.retain(text => text.received > until)
-  @read_again(form)
-}
-
-fn Thread.read_again(edit self, form: Form) {
-  @draft = Draft {}
-  for text in @texts { @draft.add(text.reading, form) }
+  for step in replace(edit @history, []) {
+    if step.text.received > until { @add(step.text, form) }
+  }
 }
 
 fn Draft.add(edit self, reading: Reading, form: Form) {

@@ -1,4 +1,5 @@
 import random
+import tasks
 
 const candidates: List<Text> = ["ADO", "BOA"]
 const labels: List<Text> = ["ADO", "BOA", "REJ", "TOTAL"]
@@ -78,5 +79,15 @@ test "the order of arrival doesn't matter" (texts: List<Sms>, seed: u32) {
   var order = List.filled_by(texts.size, at => at), rng = random.new(seed), thread = Thread()
   rng.shuffle(edit order)
   for second in order { thread.receive(second, texts[second]) }
-  expect thread.draft == thread_of(texts).draft
+  expect thread == thread_of(texts)
+}
+
+test "a stuck phone's backlog is quick to read, even backward" {
+  is_counted = tasks.isolated(limits: tasks.Limits { cpu: :total(2s) }, () => {
+    var thread = Thread()
+    for second in reverse 0..10_000 { thread.receive(second, :whole) }
+    thread.has_votes([10, 20])
+  })
+
+  expect is_counted
 }
