@@ -292,3 +292,13 @@ test "two clerks and an observer can all act at once" {
     expect national() == "540 20 2 562"
   })
 }
+
+test "a signal while it's starting isn't an error" {
+  with_election(() => {
+    scenarios.set_disk_fault(:slow(2s))
+    process = start_worker()
+    wait(1s)
+    stop(process)
+    expect process.stderr() == ""
+  })
+}

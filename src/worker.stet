@@ -43,12 +43,11 @@ fn State.call_list(self, now: Moment) -> Text { calls.render(@count, now) }
 
 // Works until it's canceled, or until a file can't be saved.
 pub fn run(home: Folder, channel: Gateway, options: Options) {
-  var state = State { count: Tally(home.read_election(), options.timing) }
-  _lock = io.lock(home.lock(), 0s) catch io.Error { reason: :busy, .. } { fail AlreadyRunning {} }
-  journal.replay(home.journal(), batch => log_ignored(batch, state.apply(batch)))
-  io.make_folders(home.inbox())
-  io.make_folders(home.rulings())
-  io.make_folders(home.snapshots())
+  (_lock, state) = start_up(home, options.timing) catch e {
+    // A cancel also makes file calls fail, which isn't worth reporting.
+    if tasks.is_canceled() { return }
+    fail e
+  }
 
   with Desk = take state, JournalTurn = semaphore.Semaphore.new(1) {
     _ = tasks.all(
@@ -58,7 +57,6 @@ pub fn run(home: Folder, channel: Gateway, options: Options) {
       () => repeat(list_calls_every, () => publish_calls(home)),
       () => repeat(options.snapshot_every, () => publish_totals(home)),
     ) catch e {
-      // A cancel also makes file calls fail, which isn't worth reporting.
       if not tasks.is_canceled() { fail e }
     }
 
@@ -67,6 +65,17 @@ pub fn run(home: Folder, channel: Gateway, options: Options) {
       publish_totals(home)
     })
   }
+}
+
+// Takes over the folder, and picks up where the last run left off.
+fn start_up(home: Folder, timing: Timing) -> (io.Lock, State) {
+  var state = State { count: Tally(home.read_election(), timing) }
+  lock = io.lock(home.lock(), 0s) catch io.Error { reason: :busy, .. } { fail AlreadyRunning {} }
+  io.make_folders(home.inbox())
+  io.make_folders(home.rulings())
+  io.make_folders(home.snapshots())
+  journal.replay(home.journal(), batch => log_ignored(batch, state.apply(batch)))
+  (lock, state)
 }
 
 fn repeat<E>(pause: Duration, work: fn() fails E) {
