@@ -19,3 +19,20 @@ SPEC.md leaves these open. Each has the answer that the program gives today.
 5. A question that goes unanswered, or a disagreement between observers, always reaches the clerks.
 6. Questions never go out faster than the channel allows.
 7. A crash loses no text and no ruling, and applies none twice.
+
+## Other rules
+- A text from a phone that isn't on the roster is logged and kept, but never answered.
+- A restart reads all the earlier texts and rulings against the roster as it is then.
+- A phone belongs to one observer at one station. A station may have several observers.
+- A candidate's code is up to 8 letters, and a station's up to 12 letters and digits. A figure is at most 999,999,999, and a report has at most 99 parts.
+- Case doesn't matter. Spaces and `, ; : =` separate words, and a last full stop is dropped. `1,200` is questioned.
+- A reply such as "OK" or "Thank you" is ignored.
+- An observer's texts are read in the order that they were sent, and in order of arrival if they tie. One that's dated in the future is dated at its arrival.
+- A text with the same sender, time and words as an earlier one is a duplicate.
+- A part that's sent again replaces the earlier copy. Once all the parts are in and readable they're used up, so a correction needs all of them again. A spare copy of a good report's part raises no question.
+- A missing part is asked for after `--part-wait`, and any other mistake at once. The oldest question goes first, and a failed one waits 30 s.
+- An observer has one open question at a time. The same mistake again gets no new text, and a correction withdraws a question that hasn't gone out.
+- A problem goes to the clerks `--escalate-after` its first bad text arrived, whether or not a question went out. It goes at once if it's undeliverable, or would need a fourth question.
+- A conflict lists all of the station's observers for a call, and ends when they agree or a clerk rules.
+- A ruling replaces any earlier one, and settles every text about its station that the worker had taken in when it was made.
+- Coverage is rounded down, so 100.0% means every station.
