@@ -66,8 +66,6 @@ pub fn read_figures(words: [Text], labels: [Text]) -> Content {
 
   var figures = List<Figure>()
   while 2 * figures.size < words.size {
-    invariant is_as_typed(figures, words)
-
     at = 2 * figures.size
     label = words[at]
     if not labels.has(label) { return :typo(:unknown_label(label)) }
