@@ -126,6 +126,9 @@ fn Contact.follow_up(edit self, question_id: Size, now: Moment, timing: Timing) 
   // Every problem is being chased, and nothing else is.
   claim @query?.problem == @thread.problem()
 
+  // Its deadline runs from when the trouble began.
+  claim if (old @query) is some(before) and @query is some(after) { after.opened == before.opened }
+
   problem = @thread.problem() else {
     @query = none
     return
