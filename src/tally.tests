@@ -1,3 +1,4 @@
+import ./calls
 import ./sample { ama, deliver, empty_tally, esi, kofi, minute }
 
 const good = "GA01 ADO 10 BOA 20 REJ 1 TOTAL 31"
@@ -102,4 +103,74 @@ test "a ruling that doesn't add up changes nothing" {
   deliver(edit tally, 0, ama, good)
   wrong = ruling_at(1, :confirm("ADO 99 BOA 20 REJ 1 TOTAL 31"))
   expect tally.apply(wrong, minute(1)) is :bad_ruling(_) and tally.counted() == 10
+}
+
+const top = "1/2 ADO 120"
+const bottom = "2/2 BOA 98 REJ 3 TOTAL 221"
+const bottom_swapped = "2/2 BOA 3 REJ 98 TOTAL 221"
+const bottom_wrong_sum = "2/2 BOA 98 REJ 3 TOTAL 212"
+
+// Ama sends the parts a minute apart, and they all arrive at minute 10.
+fn tally_of(parts: [Str], is_backward: Bool) -> Tally {
+  var texts = List<Sms>(), tally = empty_tally()
+  for at, part in parts {
+    texts.push(Sms { from: ama, sent: minute(at), text: "GA01 {part}" })
+  }
+
+  if is_backward { texts.reverse() }
+  for sms in texts { _ = tally.apply(:text(sms), minute(10)) }
+  tally
+}
+
+// GA01's figures, if that station counts.
+fn Tally.accepted(self) -> Text? {
+  :accepted(sheet) = @standing_of(0) else return none
+  report.text_of(sheet, @election.candidates)
+}
+
+fn Tally.waiting_question(self) -> Text? { @next_question(minute(999))?.text }
+
+fn expect_settled(tally: Tally, figures: Str = "ADO 120 BOA 98 REJ 3 TOTAL 221") {
+  expect tally.accepted() == figures
+  expect tally.waiting_question() is none
+  expect not calls.render(tally, minute(999)).contains("Ama")
+}
+
+test "a report that's sent again in full isn't mixed with an old part" {
+  attempts: List<List<Str>> = [
+    [bottom_swapped],
+    [bottom_wrong_sum],
+    ["1/2 ADO 12O", bottom_swapped],
+  ]
+  expect_settled(tally_of(each(attempts) + [top, bottom], each(false, true)))
+}
+
+test "a report in three parts can be sent again in full" {
+  last = "3/3 REJ 3 TOTAL 221"
+  parts = ["2/3 BOA 89", last, "1/3 ADO 120", "2/3 BOA 98", last]
+  expect_settled(tally_of(parts, each(false, true)))
+}
+
+test "a report that's sent again in full is questioned about its own mistake" {
+  tally = tally_of([bottom_wrong_sum, top, "2/2 BOA 98 REJ 3 TOTAL 222"], each(false, true))
+  expect tally.standing_of(0) is :incomplete
+  expect tally.waiting_question() is some(text)
+    and text.contains("The votes and REJ add up to 221, but TOTAL is 222")
+}
+
+test "an unreadable part of a report that's sent again in full can be resent alone" {
+  var tally = tally_of([bottom_wrong_sum, top, "2/2 BOA 9B REJ 3 TOTAL 221"], each(false, true))
+  expect tally.waiting_question() is some(text) and text.contains("Please resend part 2/2")
+  deliver(edit tally, 11, ama, "GA01 {bottom}")
+  expect_settled(tally)
+}
+
+test "a missing part completes a report at once" {
+  expect_settled(tally_of([bottom, top], each(false, true)))
+}
+
+test "a last part by itself doesn't correct a finished report" {
+  tally = tally_of([top, bottom, bottom_swapped], each(false, true))
+  expect tally.accepted() == "ADO 120 BOA 98 REJ 3 TOTAL 221"
+  expect tally.waiting_question() is some(text) and text.contains("Still missing 1/2")
 }
