@@ -1,7 +1,7 @@
 // Compares what's published with a plain model of the rules, over generated evenings.
 import csv
 import ./calls
-import ./events { Ruling, Verdict }
+import ./events { Ruling, Sms, Verdict }
 import ./sample { deliver, empty_tally, minute }
 import ./snapshot
 
@@ -26,6 +26,7 @@ table Figures | ado: Int | boa: Int | rejected: Int | total: Int {
 
 type Step =
   | report(Person, Figures, in_parts: Bool)
+  | report_again(Person, Figures, leftover: Figures)
   | report_on(Place, Person, Figures)
   | confirm(Place, Figures)
   | exclude(Place)
@@ -93,6 +94,15 @@ test "the totals and the calls match the model after every step" (steps: List<St
           deliver(edit count, at, person.phone, "{place.code} {figures.top()} {figures.bottom()}")
         }
 
+        model.hear(place, person, figures)
+      }
+      :report_again(person, figures, leftover) => {
+        place = person.post else :accra
+        earlier = minute(at) - 1s
+        text = "{place.code} 2/2 {leftover.bottom()}"
+        _ = count.apply(:text(Sms { from: person.phone, sent: earlier, text }), earlier)
+        deliver(edit count, at, person.phone, "{place.code} 1/2 {figures.top()}")
+        deliver(edit count, at, person.phone, "{place.code} 2/2 {figures.bottom()}")
         model.hear(place, person, figures)
       }
       :report_on(place, person, figures) => {

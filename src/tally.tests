@@ -1,3 +1,4 @@
+import random
 import ./calls
 import ./sample { ama, deliver, empty_tally, esi, kofi, minute }
 
@@ -173,4 +174,75 @@ test "a last part by itself doesn't correct a finished report" {
   tally = tally_of([top, bottom, bottom_swapped], each(false, true))
   expect tally.accepted() == "ADO 120 BOA 98 REJ 3 TOTAL 221"
   expect tally.waiting_question() is some(text) and text.contains("Still missing 1/2")
+}
+
+table Version      | figures: Str                     | question: Str? {
+  right            | "ADO 120,BOA 98,REJ 3,TOTAL 221" | none
+  votes_swapped    | "ADO 98,BOA 120,REJ 3,TOTAL 221" | none
+  rejected_swapped | "ADO 120,BOA 3,REJ 98,TOTAL 221" | none
+  wrong_vote       | "ADO 102,BOA 98,REJ 3,TOTAL 221" | "add up to 203, but TOTAL is 221"
+  wrong_total      | "ADO 120,BOA 98,REJ 3,TOTAL 212" | "add up to 221, but TOTAL is 212"
+}
+
+type PartCount = Int where 1 <= it <= 4
+
+// One try at sending a report. `lost` and `mistyped` are the numbers of its parts.
+data Sending { version: Version, of: PartCount, lost: List<PartCount>, mistyped: PartCount? }
+
+// Each part has one figure, and the last has the rest.
+fn Version.part(self, number: Int, of: Int) -> Text {
+  figures = @figures.split(',').list()
+  end = if number == of { figures.size } else { number }
+  "GA01 {number}/{of} {figures[number - 1..end].join(" ")}"
+}
+
+fn Sending.texts(self) -> List<Text> {
+  var texts = List<Text>()
+  for number in 1..=@of {
+    if @lost.has(number) { continue }
+    texts.push(@version.part(number, @of) + if @mistyped == number { "x" } else { "" })
+  }
+
+  texts
+}
+
+// Ama sends the texts in order, with an "OK" after some. They're shuffled, and some arrive twice.
+fn shuffled_tally(texts: [Text], seed: u32) -> Tally {
+  var arrivals = List<Sms>(), rng = random.new(seed), tally = empty_tally()
+  for at, text in texts {
+    sms = Sms { from: ama, sent: minute(at - texts.size), text }
+    arrivals.push(sms)
+    if rng.below(3) == 0 { arrivals.push(sms) }
+    if rng.below(3) == 0 {
+      arrivals.push(Sms { from: ama, sent: sms.sent + 1s, text: "OK" })
+    }
+  }
+
+  rng.shuffle(edit arrivals)
+  for sms in arrivals { _ = tally.apply(:text(sms), minute(0)) }
+  tally
+}
+
+test "a report that's sent in full is checked by itself, whatever came before" (
+  earlier: List<Sending>,
+  version: Version,
+  of: PartCount,
+  mistyped: PartCount?,
+  seed: u32,
+) {
+  sendings = earlier + [Sending { version, of, lost: [], mistyped }]
+  var texts = sendings.flat_map(sending => sending.texts())
+  if mistyped is some(number) and number <= of {
+    request = if of == 1 { "resend the whole report" } else { "resend part {number}/{of}" }
+    expect shuffled_tally(texts, seed).waiting_question() is some(text) and text.contains(request)
+    texts.push(version.part(number, of))
+  }
+
+  tally = shuffled_tally(texts, seed)
+  if version.question is some(mistake) {
+    expect tally.waiting_question() is some(text) and text.contains(mistake)
+    expect tally.accepted() == shuffled_tally(texts[..texts.size - 1], seed).accepted()
+  } else {
+    expect_settled(tally, version.figures.replace(",", " "))
+  }
 }
