@@ -3,12 +3,15 @@
 import ./report { Content, Figure, Position, Problem, Reading }
 import ./sheet { Count, Sheet }
 
+part thread_rules
+
 // What a station's report is checked against.
 pub data Form { candidates: [Text], registered: Count }
 
 pub data Dated { sent: Moment, received: Moment, reading: Reading }
 
 pub type Thread { history: List<Step> = [] }
+  claim every at in 1..@history.size { @history[at - 1].text.sent <= @history[at].text.sent }
 
 // A text, and the draft as that text left it.
 data Step { text: Dated, draft: Draft }
@@ -16,7 +19,11 @@ data Step { text: Dated, draft: Draft }
 // What the texts so far amount to. `parts` has a slot for each part of an unfinished report.
 type Draft { sheet: Sheet? = none, problem: Problem? = none, parts: List<Content?> = [] }
 
-pub fn Thread.new() -> Thread { Thread {} }
+pub fn Thread.new() -> Thread {
+  claim every form: Form { result.is_read_in_order(form) }
+
+  Thread {}
+}
 
 pub fn Thread.is_empty(self) -> Bool { @history.is_empty() }
 
@@ -27,13 +34,25 @@ pub fn Thread.sheet(self) -> Sheet? { (try @history.last()).draft.sheet }
 pub fn Thread.problem(self) -> Problem? { (try @history.last()).draft.problem }
 
 pub fn Thread.add(edit self, text: Dated, form: Form) {
+  claim is_permutation(texts_of(@history), texts_of(old @history) + [text])
+  claim if (old self).is_read_in_order(form) { @is_read_in_order(form) }
+
   start = @history.partition_point(step => step.text.sent <= text.sent)
   var draft = if start == 0 { Draft {} } else { @history[start - 1].draft }
   draft.add(text.reading, form)
   @history.insert(start, Step { text, draft })
 
   // The texts that overtook this one are read again, as far as it makes a difference to them.
-  for edit step in @history[start + 1..] {
+  for at in start + 1..@history.size {
+    invariant draft == @history[at - 1].draft
+    invariant @history.size == (old @history).size + 1
+    invariant is_permutation(texts_of(@history), texts_of(old @history) + [text])
+    invariant every later in at..@history.size { @history[later] == (old @history)[later - 1] }
+    invariant if (old self).is_read_in_order(form) {
+      every earlier in 0..at { follows(@history, earlier, form) }
+    }
+
+    edit step = @history[at]
     draft.add(step.text.reading, form)
     if draft == step.draft { return }
     step.draft = draft
@@ -42,6 +61,8 @@ pub fn Thread.add(edit self, text: Dated, form: Form) {
 
 // Forgets the texts that had been received by that time.
 pub fn Thread.set_aside(edit self, until: Moment, form: Form) {
+  claim @is_read_in_order(form)
+
   for step in replace(edit @history, []) {
     if step.text.received > until { @add(step.text, form) }
   }

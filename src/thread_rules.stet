@@ -1,0 +1,59 @@
+// What an observer can rely on when she sends a report in full. Only proofs use this.
+part of thread
+
+// If her latest texts are all the parts of a report, in order, then their figures alone decide her
+// report and her problem, whatever she sent before.
+pub proof fn full_report_stands_alone(
+  thread: Thread,
+  parts: [Content?],
+  figures: [Figure],
+  form: Form,
+) {
+  require thread.is_read_in_order(form), thread.ends_with(parts), amount_to(parts, figures)
+
+  claim if report.assemble(figures, form.candidates, form.registered) returns sheet {
+    thread.sheet() == sheet and thread.problem() is none
+  }
+
+  claim if report.assemble(figures, form.candidates, form.registered) fails problem {
+    thread.problem() == problem
+  }
+}
+
+// Whether each text's draft follows from the one before it, however late either of them arrived.
+pub spec fn Thread.is_read_in_order(self, form: Form) -> Bool {
+  every at in 0..@history.size { follows(@history, at, form) }
+}
+
+spec fn follows(history: [Step], at: Int, form: Form) -> Bool {
+  before = if at == 0 { Draft {} } else { history[at - 1].draft }
+  before.after(history[at].text.reading, form) == history[at].draft
+}
+
+// The result is optional so that a proof needn't show that the call returns.
+fn Draft.after(self, reading: Reading, form: Form) -> Draft? {
+  var next = copy self
+  next.add(reading, form)
+  next
+}
+
+spec fn texts_of(history: [Step]) -> [Dated] { history.map(step => step.text) }
+
+// Whether the latest texts are these parts of one report, from its first to its last.
+pub spec fn Thread.ends_with(self, parts: [Content?]) -> Bool {
+  1 <= parts.size <= @history.size and every at, part in parts {
+    @history[@history.size - parts.size + at].text.reading is :part(position, content)
+      and position.number == at + 1
+      and position.of == parts.size
+      and part == content
+  }
+}
+
+// Whether every part is there and readable, and these are all of their figures.
+pub spec fn amount_to(parts: [Content?], figures: [Figure]) -> Bool {
+  figures == figures_in(parts) and every part in parts { part is some(:figures(_)) }
+}
+
+spec fn figures_in(parts: [Content?]) -> [Figure] {
+  parts.flat_map(part => if part is some(:figures(found)) { found[..] } else { [] })
+}
