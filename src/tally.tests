@@ -176,6 +176,27 @@ test "a last part by itself doesn't correct a finished report" {
   expect tally.waiting_question() is some(text) and text.contains("Still missing 1/2")
 }
 
+test "parts with another text between them are joined one at a time" {
+  between = each("2/1 ADO 120", "2/3 BOA 98", bottom_wrong_sum)
+  tally = tally_of([bottom, top, between, bottom_swapped], each(false, true))
+  expect tally.accepted() == "ADO 120 BOA 98 REJ 3 TOTAL 221"
+  expect tally.waiting_question() is some(text) and text.contains("Still missing 1/2")
+}
+
+test "the report that a first part completed stands if the rest is wrong" {
+  tally = tally_of([bottom, top, bottom_wrong_sum], each(false, true))
+  expect tally.accepted() == "ADO 120 BOA 98 REJ 3 TOTAL 221"
+  expect tally.waiting_question() is some(text) and text.contains("but TOTAL is 212")
+}
+
+test "a ruling in the middle of a report settles the parts before it" {
+  var tally = tally_of([top], false)
+  _ = tally.apply(ruling_at(11, confirmed), minute(11))
+  deliver(edit tally, 12, ama, "GA01 {bottom}")
+  expect tally.counted() == 10
+  expect tally.waiting_question() is some(text) and text.contains("Still missing 1/2")
+}
+
 table Version      | figures: Str                     | question: Str? {
   right            | "ADO 120,BOA 98,REJ 3,TOTAL 221" | none
   votes_swapped    | "ADO 98,BOA 120,REJ 3,TOTAL 221" | none

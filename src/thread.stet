@@ -17,7 +17,16 @@ pub type Thread { history: List<Step> = [] }
 data Step { text: Dated, draft: Draft }
 
 // What the texts so far amount to. `parts` has a slot for each part of an unfinished report.
-type Draft { sheet: Sheet? = none, problem: Problem? = none, parts: List<Content?> = [] }
+type Draft {
+  sheet: Sheet? = none,
+  problem: Problem? = none,
+  parts: List<Content?> = [],
+  run: Run = Run {},
+}
+
+// The latest texts, while they're the first few of a report's `of` parts, in order. A part stays
+// here even after it has been used up to complete an older report.
+type Run { of: Int = 0, parts: List<Content?> = [] }
 
 pub fn Thread.new() -> Thread {
   claim every form: Form { result.is_read_in_order(form) }
@@ -73,13 +82,27 @@ fn Draft.add(edit self, reading: Reading, form: Form) {
     :unplaced(problem) => {
       if @has_only_spares() { @parts.clear() }
       @problem = problem
+      @run = Run {}
     }
     :part(position, content) => {
       if @starts_over(position) { @parts = List.filled(position.of, none) }
       @parts[position.number - 1] = content
+      if @run.add(position, content) is some(whole_report) { @parts = whole_report }
       @review(form)
     }
   }
+}
+
+// Returns all the parts, and starts afresh, if this one is the last of an unbroken run.
+fn Run.add(edit self, position: Position, content: Content) -> List<Content?>? {
+  if position.number == 1 { self = Run { of: position.of } }
+  if position.of != @of or position.number != @parts.size + 1 {
+    self = Run {}
+    return none
+  }
+
+  @parts.push(content)
+  if @parts.size == @of { replace(edit self, Run {}).parts } else { none }
 }
 
 fn Draft.starts_over(self, position: Position) -> Bool {
@@ -90,8 +113,15 @@ fn Draft.starts_over(self, position: Position) -> Bool {
 fn Draft.has_only_spares(self) -> Bool { @problem is none }
 
 fn Draft.review(edit self, form: Form) {
+  claim every typed: List<Figure> {
+    if amount_to(old @parts, typed) { @has_verdict_on(typed, form) }
+  }
+
   var figures = List<Figure>(), missing = List<Int>()
   for at, part in @parts {
+    invariant figures == figures_in(@parts[..at])
+    invariant missing.is_empty() or @parts.has(none)
+
     match part {
       none => missing.push(at + 1)
       some(:figures(found)) => figures.extend(found)

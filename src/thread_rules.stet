@@ -18,6 +18,32 @@ pub proof fn full_report_stands_alone(
   claim if report.assemble(figures, form.candidates, form.registered) fails problem {
     thread.problem() == problem
   }
+
+  last = parts.size - 1
+  if last > 0 { run_is_kept(thread, parts, last, form) }
+  prove follows(thread.history, thread.history.size - 1, form)
+  prove parts[..last] + [parts[last]] == parts
+  prove thread.history[thread.history.size - 1].draft.has_verdict_on(figures, form)
+}
+
+// After the first `count` of those parts, the run holds just them.
+proof fn run_is_kept(thread: Thread, parts: [Content?], count: Int, form: Form) {
+  require thread.is_read_in_order(form), thread.ends_with(parts), 1 <= count < parts.size
+
+  spec at = thread.history.size - parts.size + count - 1
+  claim thread.history[at].draft.run.of == parts.size
+  claim thread.history[at].draft.run.parts == parts[..count]
+
+  if count > 1 { run_is_kept(thread, parts, count - 1, form) }
+  prove follows(thread.history, at, form)
+}
+
+spec fn Draft.has_verdict_on(self, figures: [Figure], form: Form) -> Bool {
+  sheet = report.assemble(figures, form.candidates, form.registered) catch problem {
+    return @problem == problem
+  }
+
+  @sheet == sheet and @problem is none
 }
 
 // Whether each text's draft follows from the one before it, however late either of them arrived.
