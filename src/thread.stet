@@ -54,8 +54,6 @@ pub fn Thread.add(edit self, text: Dated, form: Form) {
   // The texts that overtook this one are read again, as far as it makes a difference to them.
   for at in start + 1..@history.size {
     invariant draft == @history[at - 1].draft
-    invariant @history.size == (old @history).size + 1
-    invariant is_permutation(texts_of(@history), texts_of(old @history) + [text])
     invariant every later in at..@history.size { @history[later] == (old @history)[later - 1] }
     invariant if (old self).is_read_in_order(form) {
       every earlier in 0..at { follows(@history, earlier, form) }

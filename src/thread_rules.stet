@@ -21,8 +21,6 @@ pub proof fn full_report_stands_alone(
 
   last = parts.size - 1
   if last > 0 { run_is_kept(thread, parts, last, form) }
-  prove follows(thread.history, thread.history.size - 1, form)
-  prove parts[..last] + [parts[last]] == parts
   prove thread.history[thread.history.size - 1].draft.has_verdict_on(figures, form)
 }
 
@@ -35,7 +33,6 @@ proof fn run_is_kept(thread: Thread, parts: [Content?], count: Int, form: Form) 
   claim thread.history[at].draft.run.parts == parts[..count]
 
   if count > 1 { run_is_kept(thread, parts, count - 1, form) }
-  prove follows(thread.history, at, form)
 }
 
 spec fn Draft.has_verdict_on(self, figures: [Figure], form: Form) -> Bool {
