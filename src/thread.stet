@@ -16,17 +16,20 @@ pub type Thread { history: List<Step> = [] }
 // A text, and the draft as that text left it.
 data Step { text: Dated, draft: Draft }
 
+// A part is shared, since each later draft and its run may hold it too.
+pub type Slot = Frozen<Content>?
+
 // What the texts so far amount to. `parts` has a slot for each part of an unfinished report.
 type Draft {
   sheet: Sheet? = none,
   problem: Problem? = none,
-  parts: List<Content?> = [],
+  parts: List<Slot> = [],
   run: Run = Run {},
 }
 
 // The latest texts, while they're the first few of a report's `of` parts, in order. A part stays
 // here even after it has been used up to complete an older report.
-type Run { of: Int = 0, parts: List<Content?> = [] }
+type Run { of: Int = 0, parts: List<Slot> = [] }
 
 pub fn Thread.new() -> Thread {
   claim every form: Form { result.is_read_in_order(form) }
@@ -84,15 +87,16 @@ fn Draft.add(edit self, reading: Reading, form: Form) {
     }
     :part(position, content) => {
       if @starts_over(position) { @parts = List.filled(position.of, none) }
-      @parts[position.number - 1] = content
-      if @run.add(position, content) is some(whole_report) { @parts = whole_report }
+      held = Frozen.of(content)
+      @parts[position.number - 1] = held
+      if @run.add(position, held) is some(whole_report) { @parts = whole_report }
       @review(form)
     }
   }
 }
 
 // Returns all the parts, and starts afresh, if this one is the last of an unbroken run.
-fn Run.add(edit self, position: Position, content: Content) -> List<Content?>? {
+fn Run.add(edit self, position: Position, content: Frozen<Content>) -> List<Slot>? {
   if position.number == 1 { self = Run { of: position.of } }
   if position.of != @of or position.number != @parts.size + 1 {
     self = Run {}

@@ -5,7 +5,7 @@ part of thread
 // report and her problem, whatever she sent before.
 pub proof fn full_report_stands_alone(
   thread: Thread,
-  parts: [Content?],
+  parts: [Slot],
   figures: [Figure],
   form: Form,
 ) {
@@ -25,7 +25,7 @@ pub proof fn full_report_stands_alone(
 }
 
 // After the first `count` of those parts, the run holds just them.
-proof fn run_is_kept(thread: Thread, parts: [Content?], count: Int, form: Form) {
+proof fn run_is_kept(thread: Thread, parts: [Slot], count: Int, form: Form) {
   require thread.is_read_in_order(form), thread.ends_with(parts), 1 <= count < parts.size
 
   spec at = thread.history.size - parts.size + count - 1
@@ -63,20 +63,20 @@ fn Draft.after(self, reading: Reading, form: Form) -> Draft? {
 spec fn texts_of(history: [Step]) -> [Dated] { history.map(step => step.text) }
 
 // Whether the latest texts are these parts of one report, from its first to its last.
-pub spec fn Thread.ends_with(self, parts: [Content?]) -> Bool {
+pub spec fn Thread.ends_with(self, parts: [Slot]) -> Bool {
   1 <= parts.size <= @history.size and every at, part in parts {
     @history[@history.size - parts.size + at].text.reading is :part(position, content)
       and position.number == at + 1
       and position.of == parts.size
-      and part == content
+      and part == Frozen.of(content)
   }
 }
 
 // Whether every part is there and readable, and these are all of their figures.
-pub spec fn amount_to(parts: [Content?], figures: [Figure]) -> Bool {
+pub spec fn amount_to(parts: [Slot], figures: [Figure]) -> Bool {
   figures == figures_in(parts) and every part in parts { part is some(:figures(_)) }
 }
 
-spec fn figures_in(parts: [Content?]) -> [Figure] {
+spec fn figures_in(parts: [Slot]) -> [Figure] {
   parts.flat_map(part => if part is some(:figures(found)) { found[..] } else { [] })
 }
