@@ -1,14 +1,11 @@
 # Notes
 
 ## Open questions
-SPEC.md leaves these open. Each has the answer that the program gives today.
-- **Does a station stay in the totals while a correction to it is being chased?** Yes. A good report
-  stands until its sender replaces it with another good one, or a clerk rules.
-- **Does a station stay in the totals while its observers disagree?** No, even if most of them agree.
-- **What if the posted sheet itself doesn't add up, or has more ballots than registered voters?** It
-  stays out. Not even a clerk can enter it.
-- **Can an observer overturn a clerk?** No. The ruling stands, and the clerks are asked to call again.
-- **Is an observer who has sent nothing chased?** No. The station is shown as silent.
+Each has the answer that the program gives today.
+- **If a report's first part completes an older one, and the rest is wrong, which is the last good
+  report?** The one that it completed, if that passed its checks, though it may mix two attempts.
+- **Does a ruling come between the parts of a report?** Yes. It settles the parts that were already
+  in, so they're asked for again. Rule 8 is about the texts that no ruling has settled.
 
 ## Rules that must always hold
 1. My station counts once, with one version of its figures, or not at all.
@@ -19,8 +16,15 @@ SPEC.md leaves these open. Each has the answer that the program gives today.
 5. A question that goes unanswered, or a disagreement between observers, always reaches the clerks.
 6. Questions never go out faster than the channel allows.
 7. A crash loses no text and no ruling, and applies none twice.
+8. If my latest texts are all the parts of a good report, in order, then exactly those figures are my
+   report and I have no open problem, whatever I sent before and in whatever order they arrived.
 
 ## Other rules
+- A station stays in the totals while a correction to it is chased. A good report stands until its sender replaces it with another good one, or a clerk rules.
+- A station is out of the totals while its observers disagree, even if most of them agree.
+- A posted sheet that doesn't add up, or has more ballots than registered voters, stays out. Not even a clerk can enter it.
+- An observer can't overturn a clerk. The ruling stands, and the clerks are asked to call again.
+- An observer who has sent nothing isn't chased. The station is shown as silent.
 - A text from a phone that isn't on the roster is logged and kept, but never answered.
 - A restart reads all the earlier texts and rulings against the roster as it is then.
 - A phone belongs to one observer at one station. A station may have several observers.
@@ -28,8 +32,9 @@ SPEC.md leaves these open. Each has the answer that the program gives today.
 - Case doesn't matter. Spaces and `, ; : =` separate words, and a last full stop is dropped. `1,200` is questioned.
 - A reply such as "OK" or "Thank you" is ignored.
 - An observer's texts are read in the order that they were sent, and in order of arrival if they tie. One that's dated in the future is dated at its arrival.
-- A text with the same sender, time and words as an earlier one is a duplicate.
-- A part that's sent again replaces the earlier copy. Once all the parts are in and readable they're used up, so a correction needs all of them again. A spare copy of a good report's part raises no question.
+- A text with the same sender, time and words as an earlier one, all written the same way, is a duplicate.
+- Parts that are sent in order, from the first to the last, with no other text between them, are one report. Duplicates and ignored replies don't come between. Once the last is in, that report is checked by itself, even if one of its parts had completed an older one. If it isn't good, its own mistake is the problem, and an unreadable part can be resent alone.
+- Otherwise a part joins those that are held, and replaces any earlier copy. Once all the parts are in and readable they're used up, so a correction needs all of them again. A spare copy of a good report's part raises no question.
 - A missing part is asked for after `--part-wait`, and any other mistake at once. The oldest question goes first, and a failed one waits 30 s.
 - An observer has one open question at a time. The same mistake again gets no new text, and a correction withdraws a question that hasn't gone out.
 - A problem goes to the clerks `--escalate-after` its first bad text arrived, whether or not a question went out. It goes at once if it's undeliverable, or would need a fourth question.
