@@ -3,9 +3,8 @@ import csv
 import time
 import ./calls
 import ./election { Election }
-import ./events { Ruling, Sms, Verdict }
-import ./query { Timing }
-import ./sample { deliver, minute }
+import ./events { Attempt, Ruling, Sms, Verdict }
+import ./query { Delivery, Timing }
 import ./snapshot
 import ./tally { Tally }
 
@@ -34,51 +33,139 @@ table Figures | ado: Int | boa: Int | rejected: Int | total: Int {
   miscounted  | 10       | 21       | 1             | 31
 }
 
-type Step =
-  | report(Person, Figures, in_parts: Bool)
-  | report_again(Person, Figures, leftover: Figures)
-  | report_on(Place, Person, Figures)
-  | confirm(Place, Figures)
-  | exclude(Place)
-
-fn Figures.is_good_at(self, place: Place) -> Bool {
-  @ado + @boa + @rejected == @total and @total <= place.registered
-}
+// What a text has after its station code. A report in two parts is a top and a bottom.
+type Message = whole(Figures) | top(Figures) | bottom(Figures)
 
 fn Figures.top(self) -> Text { "ADO {@ado} BOA {@boa}" }
 fn Figures.bottom(self) -> Text { "REJ {@rejected} TOTAL {@total}" }
+fn Figures.whole(self) -> Text { "{@top()} {@bottom()}" }
 
 fn Place.team(self) -> List<Person> { Person.all.filter(person => person.post == self) }
 
-type Model {
-  reports: Map<Person, Figures> = Map(),
-  confirmed: Map<Place, Figures> = Map(),
-  ruled: Set<Place> = Set(),
-  owing: Set<Person> = Set(),
+data Version { ado: Int, boa: Int, rejected: Int, total: Int }
+
+fn joined(top: Figures, bottom: Figures) -> Version {
+  Version { ado: top.ado, boa: top.boa, rejected: bottom.rejected, total: bottom.total }
 }
 
-fn Model.hear(edit self, place: Place, person: Person, figures: Figures) {
-  if person.post == place and figures.is_good_at(place) {
-    @reports[person] = figures
-    @owing.swap_remove(person)
-  } else {
-    @owing.add(person)
+fn Version.mistake_at(self, place: Place) -> Text? {
+  sum = @ado + @boa + @rejected
+  if sum != @total {
+    return "The votes and REJ add up to {sum}, but TOTAL is {@total}"
+  }
+
+  if @total <= place.registered { return none }
+  "TOTAL is {@total}, but only {place.registered} voters are registered"
+}
+
+// An observer's open problem. `since` is when she last had none, and `changed` is when it became
+// this mistake.
+data Trouble {
+  mistake: Text,
+  since: Moment,
+  changed: Moment,
+  due: Moment,
+  delivery: Delivery = :waiting,
+  texts: Int,
+}
+
+// What's known of one observer. `top` and `bottom` are the parts that are held.
+data Page {
+  report: Version? = none,
+  trouble: Trouble? = none,
+  top: Figures? = none,
+  bottom: Figures? = none,
+  previous: Message? = none,
+}
+
+fn Page.hear(edit self, post: Place, named: Place, message: Message, now: Moment) {
+  previous = replace(edit @previous, if named == post { message } else { none })
+  if @trouble is none and (named != post or message is :top(_)) { @drop_parts() }
+  if named != post {
+    return @complain("The text began with '{named.code}'", now, 0s)
+  }
+
+  match message {
+    :whole(figures) => {
+      @top = figures
+      @bottom = figures
+    }
+    :top(figures) => @top = figures
+    :bottom(figures) => {
+      if previous is some(:top(just_sent)) { @top = just_sent }
+      @bottom = figures
+    }
+  }
+
+  if @top is some(top) and @bottom is some(bottom) {
+    version = joined(top, bottom)
+    @drop_parts()
+    if version.mistake_at(post) is some(mistake) { return @complain(mistake, now, 0s) }
+    @report = version
+    @trouble = none
+  } else if @trouble is not none or not @is_spare(message) {
+    @complain("Still missing {if @top is none { 1 } else { 2 }}/2", now, 3m)
   }
 }
 
-fn Model.rule(edit self, place: Place, figures: Figures?) {
+fn Page.drop_parts(edit self) {
+  @top = none
+  @bottom = none
+}
+
+fn Page.is_spare(self, message: Message) -> Bool {
+  report = @report else return false
+  match message {
+    :whole(_) => false
+    :top(part) => (part.ado, part.boa) == (report.ado, report.boa)
+    :bottom(part) => (part.rejected, part.total) == (report.rejected, report.total)
+  }
+}
+
+fn Page.complain(edit self, mistake: Str, now: Moment, wait: Duration) {
+  if @trouble?.mistake == mistake { return }
+  since = @trouble?.since else now
+  texts = @trouble?.texts else 0
+  @trouble = Trouble { mistake, since, changed: now, due: now + wait, texts }
+}
+
+// `pages` has the observers who have sent something since their station's last ruling.
+type Model {
+  pages: Map<Person, Page> = Map(),
+  confirmed: Map<Place, Version> = Map(),
+  ruled: Set<Place> = Set(),
+}
+
+fn Model.rule(edit self, place: Place, version: Version?) {
+  if version is some(given) and given.mistake_at(place) is not none { return }
   @ruled.add(place)
   @confirmed.swap_remove(place)
-  if figures is some(given) { @confirmed[place] = given }
-  @reports.retain((person, _) => person.post != place)
-  @owing.retain(person => person.post != place)
+  if version is some(given) { @confirmed[place] = given }
+  @pages.retain((person, _) => person.post != place)
 }
 
-fn Model.versions(self, place: Place) -> List<Figures> {
-  place.team().filter_map(person => copy @reports.get(person))
+// Tries to text whoever has waited longest, and returns who that is and what about.
+fn Model.ask(edit self, delivery: Delivery, now: Moment) -> (Person, Text)? {
+  (_, _, first) = try @pages
+    .filter_map((person, page) => {
+      open = try page.trouble
+      is_due = open.delivery is :waiting and open.texts < 3 and open.due <= now
+      if is_due { (open.due, open.changed, Int(person)) } else { none }
+    })
+    .min()
+
+  edit trouble = @pages[Person.all[first]].trouble else panic("she's due a question")
+  trouble.delivery = delivery
+  trouble.due = now + 30s
+  if delivery is :sent { trouble.texts += 1 }
+  (Person.all[first], trouble.mistake)
 }
 
-fn Model.counted(self, place: Place) -> Figures? {
+fn Model.versions(self, place: Place) -> List<Version> {
+  place.team().filter_map(person => copy @pages.get(person)?.report)
+}
+
+fn Model.counted(self, place: Place) -> Version? {
   if @ruled.has(place) { return @confirmed.get(place) }
   versions = @versions(place)
   if Set.of(versions).size == 1 { versions[0] } else { none }
@@ -90,7 +177,7 @@ fn Model.status(self, place: Place) -> Status {
   if @counted(place) is not none { return :accepted }
   if @ruled.has(place) { return :excluded }
   if not @versions(place).is_empty() { return :disputed }
-  if place.team().any(person => @owing.has(person)) { :incomplete } else { :silent }
+  if place.team().any(person => @pages.has(person)) { :incomplete } else { :silent }
 }
 
 // A region's row, by heading.
@@ -110,16 +197,38 @@ fn Model.row(self, region: Str, now: Moment) -> Map<Text, Text> {
 
   row["voters"] = "{places.sum(place => place.registered)}"
   row["voters_missing"] = "{missing.sum(place => place.registered)}"
-  row["ADO"] = "{counted.sum(figures => figures.ado)}"
-  row["BOA"] = "{counted.sum(figures => figures.boa)}"
-  row["rejected"] = "{counted.sum(figures => figures.rejected)}"
-  row["ballots"] = "{counted.sum(figures => figures.total)}"
+  row["ADO"] = "{counted.sum(version => version.ado)}"
+  row["BOA"] = "{counted.sum(version => version.boa)}"
+  row["rejected"] = "{counted.sum(version => version.rejected)}"
+  row["ballots"] = "{counted.sum(version => version.total)}"
   row
 }
 
-fn Model.needs_call(self, person: Person) -> Bool {
-  place = person.post else return false
-  @owing.has(person) or @versions(place).any(figures => @counted(place) != figures)
+// An observer's row on the clerks' list, if she has one.
+fn Model.call(self, person: Person, now: Moment) -> Map<Text, Text>? {
+  place = try person.post
+  page = copy @pages.get(person) else Page {}
+  is_conflict = @versions(place).any(version => @counted(place) != version)
+  var row = Map<Text, Text>()
+  row["reason"] = if is_conflict { "conflict" } else { try (try page.trouble).reason(now) }
+  row["station"] = place.code
+  row["region"] = place.region
+  row["observer"] = person.name
+  row["phone"] = person.dialed
+  row["problem"] = page.trouble?.mistake else ""
+  row["last_good_report"] = match page.report {
+    some(last) => "ADO {last.ado} BOA {last.boa} REJ {last.rejected} TOTAL {last.total}"
+    none => ""
+  }
+
+  row
+}
+
+fn Trouble.reason(self, now: Moment) -> Str? {
+  if @delivery is :refused { return "undeliverable" }
+  if @delivery is :waiting and @texts == 3 { return "not_texted" }
+  if now - @since < 30m { return none }
+  if @delivery is :sent { "unanswered" } else { "not_texted" }
 }
 
 fn empty_tally() -> Tally {
@@ -143,60 +252,105 @@ fn by_heading(file: Str) -> List<Map<Text, Text>> {
   rows[1..].map(row => Map.of_pairs(List.filled_by(row.size, at => (rows[0][at], row[at]))))
 }
 
-test "the totals and the calls match the model after every step" (steps: List<Step>) {
-  var count = empty_tally(), model = Model {}
-  for at, step in steps {
-    match step {
-      :report(person, figures, in_parts) => {
-        place = person.post else :accra
-        if in_parts {
-          deliver(edit count, at, person.phone, "{place.code} 1/2 {figures.top()}")
-          deliver(edit count, at, person.phone, "{place.code} 2/2 {figures.bottom()}")
-        } else {
-          deliver(edit count, at, person.phone, "{place.code} {figures.top()} {figures.bottom()}")
-        }
+// The program and the model, which are told the same things.
+type Evening { count: Tally, model: Model = Model {}, now: Moment = Moment.epoch() }
 
-        model.hear(place, person, figures)
-      }
-      :report_again(person, figures, leftover) => {
-        place = person.post else :accra
-        earlier = minute(at) - 1s
-        text = "{place.code} 2/2 {leftover.bottom()}"
-        _ = count.apply(:text(Sms { from: person.phone, sent: earlier, text }), earlier)
-        deliver(edit count, at, person.phone, "{place.code} 1/2 {figures.top()}")
-        deliver(edit count, at, person.phone, "{place.code} 2/2 {figures.bottom()}")
-        model.hear(place, person, figures)
-      }
-      :report_on(place, person, figures) => {
-        deliver(edit count, at, person.phone, "{place.code} {figures.top()} {figures.bottom()}")
-        model.hear(place, person, figures)
-      }
-      :confirm(place, figures) => {
-        _ = count.apply(
-          ruling(place, :confirm("{figures.top()} {figures.bottom()}"), at),
-          minute(at),
-        )
-        if figures.is_good_at(place) { model.rule(place, figures) }
-      }
-      :exclude(place) => {
-        _ = count.apply(ruling(place, :exclude, at), minute(at))
-        model.rule(place, none)
-      }
-    }
+fn Evening.send(edit self, person: Person, message: Message, named: Place? = none) {
+  place = named else person.post else :accra
+  text = match message {
+    :whole(figures) => "{place.code} {figures.whole()}"
+    :top(figures) => "{place.code} 1/2 {figures.top()}"
+    :bottom(figures) => "{place.code} 2/2 {figures.bottom()}"
+  }
 
-    expect by_heading(snapshot.render(count, minute(at)))
-      == ["Greater Accra", "Ashanti", "National"].map(region => model.row(region, minute(at)))
+  @now += 1s
+  _ = @count.apply(:text(Sms { from: person.phone, sent: @now, text }), @now)
+  post = person.post else return
+  @model.pages.get_or_insert(person, Page {}).hear(post, place, message, @now)
+}
 
-    listed =
-      csv.rows(calls.render(count, minute(at + 30)), ',')[1..].map(row => row[2].lower_ascii())
-    expect listed
-      == Place.all
-        .flat_map(place => place.team())
-        .filter(person => model.needs_call(person))
-        .map(person => "{person.name}")
+fn Evening.rule(edit self, place: Place, figures: Figures?) {
+  verdict: Verdict = if figures is some(given) { :confirm(given.whole()) } else { :exclude }
+  @now += 1s
+  _ = @count.apply(
+    :ruling(Ruling { station: place.code, verdict, clerk: "Efua", made: @now }),
+    @now,
+  )
+  @model.rule(place, figures.map(given => joined(given, given)))
+}
+
+fn Evening.ask(edit self, delivery: Delivery) {
+  found = @count.next_question(@now)
+  (person, mistake) = @model.ask(delivery, @now) else {
+    expect found is none
+    return
+  }
+
+  question = found else panic("{person.name} is due a question")
+  expect question.to == "+233{person.dialed[1..].replace(" ", "")}"
+  expect person.post is some(place) and question.text.starts_with("{place.code}: {mistake}. ")
+  _ = @count.apply(:attempt(Attempt { to: question.to, question: question.id, delivery }), @now)
+}
+
+fn Evening.compare(self) {
+  expect by_heading(snapshot.render(@count, @now))
+    == ["Greater Accra", "Ashanti", "National"].map(region => @model.row(region, @now))
+
+  for at in [@now, @now + 30m - 1s, @now + 30m] {
+    expect by_heading(calls.render(@count, at))
+      == Place.all.flat_map(place => place.team()).filter_map(person => @model.call(person, at))
   }
 }
 
-fn ruling(place: Place, verdict: Verdict, at: Int) -> events.Event {
-  :ruling(Ruling { station: place.code, verdict, clerk: "Efua", made: minute(at) })
+table Lull    | length: Duration {
+  brief       | 29s
+  retry       | 30s
+  nearly_part | 179s
+  part        | 3m
+  long        | 20m
+}
+
+type Step =
+  | report(Person, Figures, in_parts: Bool)
+  | report_again(Person, Figures, leftover: Figures)
+  | report_on(Place, Person, Figures)
+  | exchange(Person, List<(Message, Lull?, Delivery?)>)
+  | confirm(Place, Figures)
+  | exclude(Place)
+  | ask(Lull?, Delivery)
+
+fn Evening.play(edit self, step: Step) {
+  match step {
+    :report(person, figures, false) => @send(person, :whole(figures))
+    :report(person, figures, true) => {
+      @send(person, :top(figures))
+      @send(person, :bottom(figures))
+    }
+    :report_again(person, figures, leftover) => {
+      @send(person, :bottom(leftover))
+      @send(person, :top(figures))
+      @send(person, :bottom(figures))
+    }
+    :report_on(place, person, figures) => @send(person, :whole(figures), place)
+    :exchange(person, turns) => for (message, lull, delivery) in turns {
+      @send(person, message)
+      @now += lull?.length else 0s
+      if delivery is some(outcome) { @ask(outcome) }
+      @compare()
+    }
+    :confirm(place, figures) => @rule(place, figures)
+    :exclude(place) => @rule(place, none)
+    :ask(lull, delivery) => {
+      @now += lull?.length else 0s
+      @ask(delivery)
+    }
+  }
+}
+
+test "the totals and the calls match the model after every step" (steps: List<Step>) {
+  var evening = Evening { count: empty_tally() }
+  for step in steps {
+    evening.play(step)
+    evening.compare()
+  }
 }
