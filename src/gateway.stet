@@ -7,7 +7,7 @@ import ./tally { Question }
 pub type Gateway { api: web.Client }
 
 // `pause` is how long the gateway has asked to be left alone.
-pub data Receipt { delivery: Delivery, pause: Duration = 0s }
+pub data Receipt { delivery: Delivery, pause: Duration }
 
 pub fn Gateway.from_env() -> Gateway {
   Gateway { api: web.from_env(url: "SMS_URL", bearer: "SMS_TOKEN") }
@@ -24,14 +24,16 @@ pub fn Gateway.send(self, question: Question) -> Receipt {
   }
 
   reply = @api.send("/messages", call)
-  match web.verdict(call, reply) {
-    :done(_) => Receipt { delivery: :sent }
+  delivery: Delivery = match web.verdict(call, reply) {
+    :done(_) => :sent
     :give_up(e, _) | :retry(e) | :busy(e) | :outcome_unknown(e) => {
       Log.line("couldn't text {question.to}: {e}")
 
       // Any other failure, such as a wrong token, isn't about this text and may be put right.
       is_refused = reply.status() is some(400 | 422)
-      Receipt { delivery: if is_refused { :refused } else { :waiting }, pause: e.wait() }
+      if is_refused { :refused } else { :waiting }
     }
   }
+
+  Receipt { delivery, pause: web.retry_wait(reply) }
 }

@@ -22,7 +22,11 @@ pub type Tally {
   decisions: Map<Size, Decision> = Map(),
   // Every text and ruling so far, since one may be delivered again.
   seen: Set<Event> = Set(),
+  // What the gateway asked for after the latest attempt.
+  pause: Pause? = none,
 }
+
+data Pause { began: Moment, length: Duration }
 
 pub type Outcome = applied | duplicate | unknown_phone | bad_ruling(reason: Text)
 
@@ -74,6 +78,12 @@ pub fn Tally.next_question(self, now: Moment) -> Question? {
     to: observer.phone.number,
     text: wording.question(@election.stations[observer.station].code, due.problem),
   }
+}
+
+// How much longer the gateway wants to be left alone. A clock that's set back can't add to it.
+pub fn Tally.pause_left(self, now: Moment) -> Duration {
+  pause = @pause else return 0s
+  max(pause.length - max(now - pause.began, 0s), 0s)
 }
 
 fn Tally.sheets_of(self, station: Size) -> List<Sheet> {
@@ -142,6 +152,7 @@ fn Contact.follow_up(edit self, question_id: Size, now: Moment, timing: Timing) 
 }
 
 fn Tally.note_attempt(edit self, attempt: Attempt, now: Moment) -> Outcome {
+  @pause = Pause { began: now, length: attempt.pause }
   observer = @election.find_observer(attempt.to) else return :unknown_phone
   if edit @contacts[observer].query is some(open) {
     open.note_attempt(attempt.question, attempt.delivery, now)

@@ -57,6 +57,13 @@ test "questions go oldest first, and a correction withdraws one" {
   expect tally.next_question(minute(3)) is none
 }
 
+test "the gateway's pause runs down, and a clock that's set back doesn't lengthen it" {
+  var tally = empty_tally()
+  attempt = Attempt { to: each(ama, "0209999999"), question: 1, delivery: :waiting, pause: 5m }
+  _ = tally.apply(:attempt(attempt), minute(10))
+  expect [-999, 10, 12, 15, 999].map(at => tally.pause_left(minute(at))) == [5m, 5m, 3m, 0s, 0s]
+}
+
 test "thanks need no answer, but other words do" {
   var tally = empty_tally()
   deliver(edit tally, 0, ama, "Ok, thank you.")

@@ -23,7 +23,7 @@ const list_calls_every = 5s
 
 type State { count: Tally, batches: Int = 0 }
 
-shared port Desk = State { next_batch, apply, next_question, totals, call_list }
+shared port Desk = State { next_batch, apply, next_question, pause_left, totals, call_list }
 
 // Batches are saved one at a time, so that the journal has them in the order that they're applied.
 shared port JournalTurn = semaphore.Semaphore
@@ -36,6 +36,8 @@ fn State.apply(edit self, batch: Batch) -> List<Outcome> {
 }
 
 fn State.next_question(self, now: Moment) -> Question? { @count.next_question(now) }
+
+fn State.pause_left(self, now: Moment) -> Duration { @count.pause_left(now) }
 
 fn State.totals(self, now: Moment) -> Text { snapshot.render(@count, now) }
 
@@ -117,8 +119,8 @@ fn take_rulings(home: Folder) {
 fn read_ruling(line: Str) -> Event? { :ruling(try json.try_decode<Ruling>(line)) }
 
 fn ask_questions(home: Folder, channel: Gateway, gap: Duration) {
-  // It pauses first, since an earlier run may only just have sent a text.
-  var pause = gap
+  // It pauses first, since an earlier run may only just have sent a text, or been told to wait.
+  var pause = max(gap, Desk.pause_left(Clock.now()))
   while tasks.sleep(pause) is :woke {
     question = Desk.next_question(Clock.now()) else {
       pause = poll_every
@@ -134,7 +136,12 @@ fn ask_questions(home: Folder, channel: Gateway, gap: Duration) {
 fn ask(home: Folder, channel: Gateway, question: Question) -> Duration {
   receipt = channel.send(question)
   record(home, [
-    :attempt(Attempt { to: question.to, question: question.id, delivery: receipt.delivery }),
+    :attempt(Attempt {
+      to: question.to,
+      question: question.id,
+      delivery: receipt.delivery,
+      pause: receipt.pause,
+    }),
   ])
   receipt.pause
 }
