@@ -74,7 +74,8 @@ pub fn Tally.next_question(self, now: Moment) -> Question? {
   observer = @election.observers[at]
   Question {
     id: due.id,
-    key: "{due.opened.ms()}-{due.id}",
+    // One ruling can raise a question for each of a station's observers, with the same id.
+    key: "{due.opened.ms()}-{due.id}-{observer.phone.number.trim_prefix("+")}",
     to: observer.phone.number,
     text: wording.question(@election.stations[observer.station].code, due.problem),
   }

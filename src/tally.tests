@@ -204,6 +204,18 @@ test "a ruling in the middle of a report settles the parts before it" {
   expect tally.waiting_question() is some(text) and text.contains("Still missing 1/2")
 }
 
+test "two questions that one ruling raises have keys of their own" {
+  var tally = empty_tally(), keys = Set<Text>()
+  for from in [ama, kofi] { deliver(edit tally, 0, from, "GA01 {top}") }
+  for from in [ama, kofi] { deliver(edit tally, 2, from, "GA01 {bottom}") }
+  _ = tally.apply(ruling_at(1, confirmed), minute(2))
+  for to in [ama, kofi] {
+    question = tally.next_question(minute(9)) else panic("both have a part missing")
+    expect question.to == to and keys.add(question.key)
+    _ = tally.apply(:attempt(Attempt { to, question: question.id, delivery: :sent }), minute(9))
+  }
+}
+
 table Version      | figures: Str                     | question: Str? {
   right            | "ADO 120,BOA 98,REJ 3,TOTAL 221" | none
   votes_swapped    | "ADO 98,BOA 120,REJ 3,TOTAL 221" | none
