@@ -36,6 +36,9 @@ Command is cli.Cli
 Run is cli.Cli
 Signed is cli.Cli { clerk as "--clerk NAME" }
 
+// Every text goes through the one loop that paces them.
+claim never uses Gateway.send except [worker.ask_questions]
+
 const shutdown_grace = 30s
 
 fn run_worker(home: Folder, run: Run) {

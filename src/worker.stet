@@ -119,16 +119,34 @@ fn take_rulings(home: Folder) {
 fn read_ruling(line: Str) -> Event? { :ruling(try json.try_decode<Ruling>(line)) }
 
 fn ask_questions(home: Folder, channel: Gateway, gap: Duration) {
-  // It pauses first, since an earlier run may only just have sent a text, or been told to wait.
-  var pause = max(gap, Desk.pause_left(Clock.now()))
-  while tasks.sleep(pause) is :woke {
-    question = Desk.next_question(Clock.now()) else {
-      pause = poll_every
-      continue
-    }
+  // Each text follows a rest of its own, of at least the gap and what the last reply asked for.
+  claim before Gateway.send(_, _) {
+    rest.calls.size == Gateway.send.calls.size + 1
+      and last rest(length) returned true
+      and length >= gap
+      and if last Gateway.send returned receipt { length >= receipt.pause }
+  }
+
+  // It rests first, since an earlier run may only just have sent a text, or been told to wait.
+  var pause = Desk.pause_left(Clock.now())
+  while rest(max(gap, pause)) {
+    invariant if last Gateway.send returned receipt { pause == receipt.pause }
+
+    question = wait_for_question() else return
 
     // A shutdown waits for this, so that the next run knows that the question was sent.
-    pause = max(gap, tasks.uncanceled(forever, () => ask(home, channel, question)))
+    pause = tasks.uncanceled(forever, () => ask(home, channel, question))
+  }
+}
+
+// Returns false if it's cut short.
+fn rest(length: Duration) -> Bool { tasks.sleep(length) is :woke }
+
+// Returns none if it's canceled first.
+fn wait_for_question() -> Question? {
+  loop {
+    if Desk.next_question(Clock.now()) is some(question) { return question }
+    if tasks.sleep(poll_every) is not :woke { return none }
   }
 }
 
