@@ -49,6 +49,14 @@ pub fn Thread.add(edit self, text: Dated, form: Form) {
   claim is_permutation(texts_of(@history), texts_of(old @history) + [text])
   claim if (old self).is_read_in_order(form) { @is_read_in_order(form) }
 
+  // A new text can replace a good report only with another, and only if it leaves no problem.
+  spec is_latest = every step in old @history { step.text.sent <= text.sent }
+  claim if is_latest and @sheet() != (old self).sheet() {
+    @sheet() is not none and @problem() is none
+  }
+
+  claim if is_latest and text.reading is not :part(_, :figures(_)) { @problem() is not none }
+
   start = @history.partition_point(step => step.text.sent <= text.sent)
   var draft = if start == 0 { Draft {} } else { @history[start - 1].draft }
   draft.add(text.reading, form)
@@ -79,6 +87,9 @@ pub fn Thread.set_aside(edit self, until: Moment, form: Form) {
 }
 
 fn Draft.add(edit self, reading: Reading, form: Form) {
+  claim if @sheet != old @sheet { @sheet is not none and @problem is none }
+  claim if reading is not :part(_, :figures(_)) { @problem is not none }
+
   match reading {
     :unplaced(problem) => {
       if @has_only_spares() { @parts.clear() }
@@ -117,6 +128,11 @@ fn Draft.has_only_spares(self) -> Bool { @problem is none }
 fn Draft.review(edit self, form: Form) {
   claim every typed: List<Figure> {
     if amount_to(old @parts, typed) { @has_verdict_on(typed, form) }
+  }
+
+  claim if @sheet != old @sheet { @sheet is not none and @problem is none }
+  claim every part in old @parts {
+    if part is some(:typo(_)) { @problem is not none }
   }
 
   var figures = List<Figure>(), missing = List<Int>()

@@ -51,6 +51,15 @@ test "a good correction replaces a report, and a bad one leaves it standing" {
   expect thread.has_votes([10, 20]) and thread.problem() is not none
 }
 
+test "a text that was held up can show that two parts weren't one report" {
+  var thread = Thread()
+  thread.receive(1, :first)
+  thread.receive(3, :second)
+  expect thread.has_votes([10, 20])
+  thread.receive(2, :wrong_sum)
+  expect thread.sheet() is none and thread.problem() is some(:missing_parts([1], 2))
+}
+
 test "a spare copy of a part raises no question" {
   expect thread_of([:first, :second, each(Sms.first, Sms.second)]).problem() is none
 }

@@ -1,4 +1,4 @@
-// What an observer can rely on when she sends a report in full. Only proofs use this.
+// What an observer can rely on. Only proofs use this.
 part of thread
 
 // If her latest texts are all the parts of a report, in order, then their figures alone decide her
@@ -33,6 +33,22 @@ proof fn run_is_kept(thread: Thread, parts: [Slot], count: Int, form: Form) {
   claim thread.history[at].draft.run.parts == parts[..count]
 
   if count > 1 { run_is_kept(thread, parts, count - 1, form) }
+}
+
+// If she had a good report after the text at `at`, she still has one. It's the same one unless a
+// text that she sent later made another, and left no problem.
+pub proof fn good_report_stands(thread: Thread, at: Int, form: Form) {
+  require thread.is_read_in_order(form), 0 <= at < thread.history.size
+  decreases thread.history.size - at
+
+  spec then = thread.history[at].draft.sheet
+  claim if then is not none { thread.sheet() is not none }
+  claim thread.sheet() == then or any later in at + 1..thread.history.size {
+    thread.history[later].draft.sheet == thread.sheet()
+      and thread.history[later].draft.problem is none
+  }
+
+  if at + 1 < thread.history.size { good_report_stands(thread, at + 1, form) }
 }
 
 spec fn Draft.has_verdict_on(self, figures: [Figure], form: Form) -> Bool {
