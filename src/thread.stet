@@ -32,6 +32,7 @@ type Draft {
 type Run { of: Int = 0, parts: List<Slot> = [] }
 
 pub fn Thread.new() -> Thread {
+  claim result.texts().is_empty()
   claim every form: Form { result.is_read_in_order(form) }
 
   Thread {}
@@ -46,7 +47,8 @@ pub fn Thread.sheet(self) -> Sheet? { (try @history.last()).draft.sheet }
 pub fn Thread.problem(self) -> Problem? { (try @history.last()).draft.problem }
 
 pub fn Thread.add(edit self, text: Dated, form: Form) {
-  claim is_permutation(texts_of(@history), texts_of(old @history) + [text])
+  claim is_permutation(@texts(), (old self).texts() + [text])
+  claim @texts() == with_text((old self).texts(), text)
   claim if (old self).is_read_in_order(form) { @is_read_in_order(form) }
 
   // A new text can replace a good report only with another, and only if it leaves no problem.
@@ -58,12 +60,14 @@ pub fn Thread.add(edit self, text: Dated, form: Form) {
   claim if is_latest and text.reading is not :part(_, :figures(_)) { @problem() is not none }
 
   start = @history.partition_point(step => step.text.sent <= text.sent)
+  prove start == ((old self).texts().find_where(other => other.sent > text.sent) else @history.size)
   var draft = if start == 0 { Draft {} } else { @history[start - 1].draft }
   draft.add(text.reading, form)
   @history.insert(start, Step { text, draft })
 
   // The texts that overtook this one are read again, as far as it makes a difference to them.
   for at in start + 1..@history.size {
+    invariant @texts() == with_text((old self).texts(), text)
     invariant draft == @history[at - 1].draft
     invariant every later in at..@history.size { @history[later] == (old @history)[later - 1] }
     invariant if (old self).is_read_in_order(form) {
@@ -79,9 +83,13 @@ pub fn Thread.add(edit self, text: Dated, form: Form) {
 
 // Forgets the texts that had been received by that time.
 pub fn Thread.set_aside(edit self, until: Moment, form: Form) {
+  claim @texts() == (old self).texts().filter(text => text.received > until)
   claim @is_read_in_order(form)
 
-  for step in replace(edit @history, []) {
+  for at, step in replace(edit @history, []) {
+    invariant @texts() == (old self).texts()[..at].filter(text => text.received > until)
+
+    prove every kept in @texts() { kept.sent <= step.text.sent }
     if step.text.received > until { @add(step.text, form) }
   }
 }

@@ -76,7 +76,13 @@ fn Draft.after(self, reading: Reading, form: Form) -> Draft? {
   next
 }
 
-spec fn texts_of(history: [Step]) -> [Dated] { history.map(step => step.text) }
+pub spec fn Thread.texts(self) -> [Dated] { @history.map(step => step.text) }
+
+// A text goes just before the first one that was sent later, so a tie goes by arrival.
+pub spec fn with_text(texts: [Dated], text: Dated) -> [Dated] {
+  at = texts.find_where(other => other.sent > text.sent) else texts.size
+  texts[..at] + [text] + texts[at..]
+}
 
 // Whether the latest texts are these parts of one report, from its first to its last.
 pub spec fn Thread.ends_with(self, parts: [Slot]) -> Bool {
