@@ -85,6 +85,13 @@ pub fn read_figures(words: [Text], labels: [Text]) -> Content {
 
 fn read_count(digits: Str) -> Count? { Count.of(try digits.parse_digits(10)) }
 
+// Whether the sheet has that count in that label's place.
+pub spec fn shows(sheet: Sheet, figure: Figure, candidates: [Text]) -> Bool {
+  (figure.label == rejected_label and figure.count == sheet.rejected)
+    or (figure.label == total_label and figure.count == sheet.total)
+    or any at, count in sheet.votes { figure.label == candidates.get(at) and figure.count == count }
+}
+
 // Checks the figures from all of a report's parts. Fails with the Problem if they make no Sheet.
 pub fn assemble(figures: [Figure], candidates: [Text], registered: Count) -> Sheet {
   // Each count goes to the label that it was typed after.
@@ -100,6 +107,8 @@ pub fn assemble(figures: [Figure], candidates: [Text], registered: Count) -> She
   claim if succeeds {
     figures.has(Figure { label: total_label, count: result.total })
   }
+
+  claim if succeeds { result.total <= registered }
 
   labels: List<Text> = candidates + [rejected_label, total_label]
   missing = labels.filter(label => not figures.any(figure => figure.label == label))

@@ -97,6 +97,10 @@ pub fn Thread.set_aside(edit self, until: Moment, form: Form) {
 fn Draft.add(edit self, reading: Reading, form: Form) {
   claim if @sheet != old @sheet { @sheet is not none and @problem is none }
   claim if reading is not :part(_, :figures(_)) { @problem is not none }
+  claim if fits(old @sheet, form) { fits(@sheet, form) }
+  claim every figure: Figure {
+    if @holds(figure, form) { (old self).holds(figure, form) or gives(reading, figure) }
+  }
 
   match reading {
     :unplaced(problem) => {
@@ -143,9 +147,15 @@ fn Draft.review(edit self, form: Form) {
     if part is some(:typo(_)) { @problem is not none }
   }
 
+  claim if fits(old @sheet, form) { fits(@sheet, form) }
+  claim every figure: Figure {
+    if @holds(figure, form) { (old self).holds(figure, form) }
+  }
+
   var figures = List<Figure>(), missing = List<Int>()
   for at, part in @parts {
     invariant figures == figures_in(@parts[..at])
+    invariant every figure in figures { is_among(figure, @parts) }
     invariant missing.is_empty() or @parts.has(none)
 
     match part {

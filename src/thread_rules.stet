@@ -51,6 +51,54 @@ pub proof fn good_report_stands(thread: Thread, at: Int, form: Form) {
   if at + 1 < thread.history.size { good_report_stands(thread, at + 1, form) }
 }
 
+// Her report fits the form, and each of its figures is in one of her texts, under the same label.
+pub proof fn report_is_as_typed(thread: Thread, figure: Figure, form: Form) {
+  require thread.is_read_in_order(form)
+
+  claim fits(thread.sheet(), form)
+  claim if thread.sheet() is some(sheet) and report.shows(sheet, figure, form.candidates) {
+    any text in thread.texts() { gives(text.reading, figure) }
+  }
+
+  if not thread.is_empty() {
+    draft_is_as_typed(thread, thread.history.size - 1, figure, form)
+  }
+}
+
+proof fn draft_is_as_typed(thread: Thread, at: Int, figure: Figure, form: Form) {
+  require thread.is_read_in_order(form), 0 <= at < thread.history.size
+
+  claim fits(thread.history[at].draft.sheet, form)
+  claim if thread.history[at].draft.holds(figure, form) {
+    any text in thread.texts() { gives(text.reading, figure) }
+  }
+
+  if at > 0 { draft_is_as_typed(thread, at - 1, figure, form) }
+  prove thread.texts()[at] == thread.history[at].text
+}
+
+pub spec fn fits(sheet: Sheet?, form: Form) -> Bool {
+  if sheet is some(found) {
+    found.votes.size == form.candidates.size and found.total <= form.registered
+  } else {
+    true
+  }
+}
+
+pub spec fn gives(reading: Reading, figure: Figure) -> Bool {
+  reading is :part(_, :figures(found)) and found.has(figure)
+}
+
+spec fn is_among(figure: Figure, parts: [Slot]) -> Bool {
+  any part in parts { part is some(:figures(found)) and found.has(figure) }
+}
+
+spec fn Draft.holds(self, figure: Figure, form: Form) -> Bool {
+  is_among(figure, @parts)
+    or is_among(figure, @run.parts)
+    or (@sheet is some(sheet) and report.shows(sheet, figure, form.candidates))
+}
+
 spec fn Draft.has_verdict_on(self, figures: [Figure], form: Form) -> Bool {
   sheet = report.assemble(figures, form.candidates, form.registered) catch problem {
     return @problem == problem
