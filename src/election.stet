@@ -15,6 +15,16 @@ pub type Election {
   station_by_code: Map<Text, Size> = Map(),
   observer_by_phone: Map<Phone, Size> = Map(),
 }
+  claim every station in @stations { station.region < @regions.size }
+  claim every observer in @observers { observer.station < @stations.size }
+
+  // The indexes agree with the lists, so no station and no phone is listed twice.
+  claim every at, station in @stations { @station_by_code.get(station.code) == at }
+  claim every code, at in @station_by_code { at < @stations.size and @stations[at].code == code }
+  claim every at, observer in @observers { @observer_by_phone.get(observer.phone) == at }
+  claim every number, at in @observer_by_phone {
+    at < @observers.size and @observers[at].phone == number
+  }
 
 pub const rejected_label = "REJ"
 pub const total_label = "TOTAL"
@@ -42,9 +52,19 @@ pub fn Election.read(candidates: Str, stations: Str, observers: Str) -> Election
   election
 }
 
-pub fn Election.find_station(self, code: Str) -> Size? { @station_by_code.get(code.upper_ascii()) }
+pub fn Election.find_station(self, code: Str) -> Size? {
+  claim if result is some(at) { at < @stations.size }
+  claim every at, station in @stations { (result == at) == (station.code == code.upper_ascii()) }
+
+  @station_by_code.get(code.upper_ascii())
+}
 
 pub fn Election.find_observer(self, number: Str) -> Size? {
+  claim if result is some(at) { at < @observers.size }
+  claim every at, observer in @observers {
+    (result == at) == (Phone.read(number) == observer.phone)
+  }
+
   @observer_by_phone.get(try Phone.read(number))
 }
 

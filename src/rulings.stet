@@ -10,6 +10,15 @@ pub data BadRuling { reason: Text }
 
 // Returns the station that the ruling is about, and what it decides.
 pub fn interpret(ruling: Ruling, roster: Election) -> (Size, Decision) {
+  claim if succeeds { roster.find_station(ruling.station) == result.0 }
+  claim if succeeds { (result.1 is :exclude) == (ruling.verdict is :exclude) }
+
+  // A clerk's sheet has just the figures that were typed, and is checked against that station.
+  claim if succeeds and ruling.verdict is :confirm(typed) and result.1 is :confirm(sheet) {
+    report.read_figures(report.words_of(typed), roster.labels()) is :figures(found)
+      and report.assemble(found, roster.candidates, roster.stations[result.0].registered) == sheet
+  }
+
   station = roster.find_station(ruling.station)
     else fail BadRuling { reason: "There's no station {ruling.station}" }
   match ruling.verdict {
