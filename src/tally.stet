@@ -9,6 +9,8 @@ import ./standing { Decision, Standing }
 import ./thread { Dated, Form, Thread }
 import ./wording
 
+part tally_rules
+
 pub data Contact { thread: Thread, query: Query? = none }
 
 pub type Tally {
@@ -25,6 +27,25 @@ pub type Tally {
   // What the gateway asked for after the latest attempt.
   pause: Pause? = none,
 }
+  claim @contacts.size == @election.observers.size and @teams.size == @election.stations.size
+
+  // Each observer's texts have been read in order, against her own station's form.
+  claim every at, contact in @contacts { contact.thread.is_read_in_order(form_for(@election, at)) }
+
+  // Every problem is being chased, and nothing else is.
+  claim every contact in @contacts { contact.query?.problem == contact.thread.problem() }
+
+  // A station's team is all of its observers, and nobody else.
+  claim every at, observer in @election.observers { @teams[observer.station].has(at) }
+  claim every station, team in @teams {
+    every member in team {
+      member < @contacts.size and @election.observers[member].station == station
+    }
+  }
+
+  claim every method {
+    identical(@election, old @election) and @timing == old @timing
+  }
 
 data Pause { began: Moment, length: Duration }
 
