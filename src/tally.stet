@@ -35,7 +35,10 @@ pub type Tally {
   // Every problem is being chased, and nothing else is.
   claim every contact in @contacts { contact.query?.problem == contact.thread.problem() }
 
-  // A station's team is all of its observers, and nobody else.
+  // A station's team is all of its observers, each once, and nobody else.
+  claim every team in @teams {
+    every at in 1..team.size { team[at - 1] < team[at] }
+  }
   claim every at, observer in @election.observers { @teams[observer.station].has(at) }
   claim every station, team in @teams {
     every member in team {
@@ -58,13 +61,38 @@ pub data Question { id: Size, key: Text, to: Text, text: Text }
 const courtesies: List<Text> = ["OK", "OKAY", "NOTED", "THANKS", "THANK", "YOU", "MEDAASE"]
 
 pub fn Tally.new(take election: Election, timing: Timing) -> Tally {
+  claim identical(result.election, election) and result.timing == timing
+  claim result.seen.is_empty() and result.decisions.is_empty()
+  claim every contact in result.contacts { contact.thread.texts().is_empty() }
+
   var teams = List.filled(election.stations.size, List<Size>())
-  for at, observer in election.observers { teams[observer.station].push(at) }
+  for at, observer in election.observers {
+    invariant every station, team in teams {
+      every member in team {
+        member < at and election.observers[member].station == station
+      }
+    }
+
+    teams[observer.station].push(at)
+  }
+
   contacts = List.filled(election.observers.size, Contact { thread: Thread() })
   Tally { election, timing, contacts, teams }
 }
 
 pub fn Tally.apply(edit self, event: Event, now: Moment) -> Outcome {
+  // A text or a ruling is applied the first time, and never again.
+  spec is_new = not (old @seen).has(event)
+  claim if event is :text(_) | :ruling(_) and not is_new { identical(self, old self) }
+  claim every other: Event {
+    @seen.has(other) == ((old @seen).has(other) or (other == event and event is not :attempt(_)))
+  }
+
+  claim if is_new and event is :text(sms) { @has_heard(old self, sms, now) }
+  claim if is_new and event is :ruling(ruling) { @has_obeyed(old self, ruling) }
+  claim if event is :attempt(_) { @counts_the_same_as(old self) }
+  claim @keeps_deadlines(old self, now)
+
   if event is :text(_) | :ruling(_) and not @seen.add(event) { return :duplicate }
   match event {
     :text(sms) => @receive(sms, now)
@@ -129,6 +157,8 @@ fn Tally.receive(edit self, sms: Sms, now: Moment) -> Outcome {
 }
 
 fn Tally.rule(edit self, ruling: Ruling, now: Moment) -> Outcome {
+  claim @has_obeyed(old self, ruling) and @keeps_deadlines(old self, now)
+
   (station, decision) = rulings.interpret(ruling, @election) catch e {
     return :bad_ruling(e.reason)
   }
@@ -141,7 +171,17 @@ fn Tally.rule(edit self, ruling: Ruling, now: Moment) -> Outcome {
     registered: @election.stations[station].registered,
   }
 
-  for observer in @teams[station] {
+  for done, observer in @teams[station] {
+    invariant @keeps_deadlines(old self, now)
+    invariant every at, contact in @contacts {
+      if @teams[station][..done].has(at) {
+        contact.thread.texts()
+          == (old @contacts)[at].thread.texts().filter(text => text.received > ruling.made)
+      } else {
+        contact == (old @contacts)[at]
+      }
+    }
+
     @contacts[observer].thread.set_aside(ruling.made, form)
     @contacts[observer].follow_up(@seen.size, now, @timing)
   }
@@ -159,7 +199,7 @@ fn Contact.follow_up(edit self, question_id: Size, now: Moment, timing: Timing) 
   claim @query?.problem == @thread.problem()
 
   // Its deadline runs from when the trouble began.
-  claim if (old @query) is some(before) and @query is some(after) { after.opened == before.opened }
+  claim if @query is some(open) { open.opened == ((old @query)?.opened else now) }
 
   problem = @thread.problem() else {
     @query = none

@@ -1,6 +1,7 @@
 // What holds in every tally, whatever has happened to it. Only proofs use this.
 part of tally
 
+import ./phone { Phone }
 import ./report { Figure }
 import ./thread { Slot }
 
@@ -26,6 +27,57 @@ pub proof fn full_report_decides(count: Tally, observer: Size, parts: [Slot], fi
     figures,
     form_for(count.election, observer),
   )
+}
+
+// A text goes to its sender's thread, read as a report on her station, and changes nothing else.
+spec fn Tally.has_heard(self, before: Tally, sms: Sms, now: Moment) -> Bool {
+  identical(@decisions, before.decisions)
+    and before.contacts.size == @contacts.size
+    and every at, observer in @election.observers {
+      if Phone.read(sms.from) == observer.phone and not is_courtesy(sms.text) {
+        code = @election.stations[observer.station].code
+        reading = report.read_text(sms.text, code, @election.labels())
+        text = Dated { sent: min(sms.sent, now), received: now, reading }
+        @contacts[at].thread.texts() == thread.with_text(before.contacts[at].thread.texts(), text)
+      } else {
+        @contacts[at] == before.contacts[at]
+      }
+    }
+}
+
+// A good ruling decides its own station, and settles just the texts about it that were already in.
+spec fn Tally.has_obeyed(self, before: Tally, ruling: Ruling) -> Bool {
+  (station, decision) = rulings.interpret(ruling, @election) catch _ {
+    return @counts_the_same_as(before)
+  }
+
+  is_decided = every other: Size {
+    @decisions.get(other) == if other == station { decision } else { before.decisions.get(other) }
+  }
+
+  is_decided
+    and before.contacts.size == @contacts.size
+    and every at, observer in @election.observers {
+      if observer.station == station {
+        @contacts[at].thread.texts()
+          == before.contacts[at].thread.texts().filter(text => text.received > ruling.made)
+      } else {
+        @contacts[at] == before.contacts[at]
+      }
+    }
+}
+
+spec fn Tally.counts_the_same_as(self, before: Tally) -> Bool {
+  identical(@decisions, before.decisions)
+    and before.contacts.size == @contacts.size
+    and every at, contact in @contacts { contact.thread == before.contacts[at].thread }
+}
+
+// A deadline runs from the event that began the trouble, and no later one moves it.
+spec fn Tally.keeps_deadlines(self, before: Tally, now: Moment) -> Bool {
+  before.contacts.size == @contacts.size and every at, contact in @contacts {
+    if contact.query is some(open) { open.opened == (before.contacts[at].query?.opened else now) }
+  }
 }
 
 spec fn form_for(election: Election, observer: Int) -> Form {
