@@ -46,6 +46,11 @@ pub type Tally {
     }
   }
 
+  claim every station, decision in @decisions {
+    station < @election.stations.size
+      and if decision is :confirm(sheet) { thread.fits(sheet, form_at(@election, station)) }
+  }
+
   claim every method {
     identical(@election, old @election) and @timing == old @timing
   }
@@ -102,11 +107,24 @@ pub fn Tally.apply(edit self, event: Event, now: Moment) -> Outcome {
 }
 
 pub fn Tally.standing_of(self, station: Size) -> Standing {
+  claim if @decisions.get(station) is some(:confirm(sheet)) { result == :accepted(sheet) }
+  claim (result is :excluded) == (@decisions.get(station) is some(:exclude))
+
+  // Without a ruling, a version counts exactly when it's the only one that its observers report.
+  claim if not @decisions.has(station) {
+    every sheet: Sheet {
+      (result == :accepted(sheet))
+        == (@has_report(station, sheet) and not @has_other_report(station, sheet))
+    }
+  }
+
   has_texts = @teams[station].any(observer => not @contacts[observer].thread.is_empty())
   standing.decide(@decisions.get(station), @sheets_of(station), has_texts)
 }
 
 pub fn Tally.has_conflict(self, station: Size) -> Bool {
+  claim result == @is_contested(station)
+
   standing.has_conflict(@decisions.get(station), @sheets_of(station))
 }
 
@@ -137,6 +155,8 @@ pub fn Tally.pause_left(self, now: Moment) -> Duration {
 }
 
 fn Tally.sheets_of(self, station: Size) -> List<Sheet> {
+  claim every sheet: Sheet { result.has(sheet) == @has_report(station, sheet) }
+
   @teams[station].filter_map(observer => @contacts[observer].thread.sheet())
 }
 

@@ -29,6 +29,57 @@ pub proof fn full_report_decides(count: Tally, observer: Size, parts: [Slot], fi
   )
 }
 
+// The version that counts has a figure for each candidate, and no more ballots than voters. Unless
+// it's a clerk's, each of its figures is in a text from one of that station's own observers.
+pub proof fn counted_is_as_typed(count: Tally, station: Size, sheet: Sheet, figure: Figure) {
+  require station < count.election.stations.size
+  require count.standing_of(station) == :accepted(sheet)
+
+  claim thread.fits(sheet, form_at(count.election, station))
+  claim if not count.decisions.has(station)
+      and report.shows(sheet, figure, count.election.candidates) {
+    any at, observer in count.election.observers {
+      observer.station == station
+        and any text in count.contacts[at].thread.texts() { thread.gives(text.reading, figure) }
+    }
+  }
+
+  if count.teams[station].first_where(at => count.contacts[at].thread.sheet() == sheet)
+      is some(sender) {
+    thread.report_is_as_typed(
+      count.contacts[sender].thread,
+      figure,
+      form_for(count.election, sender),
+    )
+  }
+}
+
+// Whether one of its observers' reports differs from the ruling or, with none, from another's.
+pub spec fn Tally.is_contested(self, station: Size) -> Bool {
+  any at, observer in @election.observers {
+    observer.station == station
+      and @contacts[at].thread.sheet() is some(sheet)
+      and match @decisions.get(station) {
+        some(:confirm(confirmed)) => sheet != confirmed
+        some(:exclude) => true
+        none => @has_other_report(station, sheet)
+      }
+  }
+}
+
+// These two go by the roster, and not by the tally's teams.
+spec fn Tally.has_report(self, station: Int, sheet: Sheet) -> Bool {
+  any at, observer in @election.observers {
+    observer.station == station and @contacts[at].thread.sheet() == sheet
+  }
+}
+
+spec fn Tally.has_other_report(self, station: Int, sheet: Sheet) -> Bool {
+  any at, observer in @election.observers {
+    observer.station == station and @contacts[at].thread.sheet() is some(other) and other != sheet
+  }
+}
+
 // A text goes to its sender's thread, read as a report on her station, and changes nothing else.
 spec fn Tally.has_heard(self, before: Tally, sms: Sms, now: Moment) -> Bool {
   identical(@decisions, before.decisions)
@@ -83,6 +134,11 @@ spec fn Tally.keeps_deadlines(self, before: Tally, now: Moment) -> Bool {
 spec fn form_for(election: Election, observer: Int) -> Form {
   require 0 <= observer < election.observers.size
 
-  station = election.stations[election.observers[observer].station]
-  Form { candidates: election.candidates, registered: station.registered }
+  form_at(election, election.observers[observer].station)
+}
+
+spec fn form_at(election: Election, station: Int) -> Form {
+  require 0 <= station < election.stations.size
+
+  Form { candidates: election.candidates, registered: election.stations[station].registered }
 }
