@@ -1,10 +1,12 @@
 // Adds up the accepted votes, and what's still missing, for each region and for the nation.
 import csv
 import time
-import ./election { nation_name }
+import ./election { Election, nation_name }
 import ./sheet { Count }
 import ./standing { Standing }
 import ./tally { Tally }
+
+part snapshot_rules
 
 type Measure =
   | stations
@@ -27,27 +29,73 @@ type Column { regional: List<Int>, national: Int }
 
 // Returns a CSV file with a row for each region, and then one for the nation.
 pub fn render(count: Tally, now: Moment) -> Text {
-  regions = count.election.regions
-  standings = List.filled_by(count.election.stations.size, station => count.standing_of(station))
-  var columns = Map<Measure, Column>(), header: List<Text> = ["as_of", "region", "coverage"]
-  for (heading, measure) in measures(count.election.candidates) {
-    shares = List.filled_by(standings.size, at => {
-      station = count.election.stations[at]
-      Share { region: station.region, amount: amount(measure, standings[at], station.registered) }
-    })
-
-    header.push(heading)
-    columns[measure] = add_up(shares, regions.size)
-  }
-
   var out = csv.Writer.for_people(',', line_ending: :lf)
-  out.write_row(header)
-  for at, name in regions {
-    out.write_row(row(now, name, columns, column => column.regional[at]))
+  for cells in rows(count.election, count.standings(), measures(count.election.candidates), now) {
+    out.write_row(cells)
   }
 
-  out.write_row(row(now, nation_name, columns, column => column.national))
   out.take_text()
+}
+
+fn rows(
+  roster: Election,
+  standings: [Standing],
+  measured: [(Text, Measure)],
+  now: Moment,
+) -> List<List<Text>> {
+  proved require standings.size == roster.stations.size
+
+  // Under each heading, each region has its own stations' total, and the nation has all of theirs.
+  claim result.size == roster.regions.size + 2
+  claim every at, (heading, _) in measured { result[0].get(3 + at) == heading }
+  claim every region, name in roster.regions {
+    reads(result[1 + region], name, totals_of(measured, region, roster, standings))
+  }
+
+  claim reads(result[result.size - 1], nation_name, totals_of(measured, none, roster, standings))
+
+  stations = column_of(:stations, roster, standings)
+  accepted = column_of(:accepted, roster, standings)
+  columns = measured.map(((_, measure)) => column_of(measure, roster, standings))
+
+  header: List<Text> = ["as_of", "region", "coverage"]
+  var all: List<List<Text>> = [header + measured.map(((heading, _)) => heading)]
+  for at, name in roster.regions {
+    invariant all.size == 1 + at
+    invariant every done in 0..at {
+      reads(all[1 + done], roster.regions[done], totals_of(measured, done, roster, standings))
+    }
+
+    counts = columns.map(column => column.regional[at])
+    prove counts == totals_of(measured, at, roster, standings)
+    all.push(row(now, name, percent(accepted.regional[at], stations.regional[at]), counts))
+  }
+
+  counts = columns.map(column => column.national)
+  prove counts == totals_of(measured, none, roster, standings)
+  all.push(row(now, nation_name, percent(accepted.national, stations.national), counts))
+  all
+}
+
+fn column_of(measure: Measure, roster: Election, standings: [Standing]) -> Column {
+  proved require standings.size == roster.stations.size
+  claim result.national == total_of(measure, none, roster, standings)
+  claim result.regional.size == roster.regions.size
+  claim every region, total in result.regional {
+    total == total_of(measure, region, roster, standings)
+  }
+
+  shares = List.filled_by(standings.size, at => {
+    station = roster.stations[at]
+    Share { region: station.region, amount: amount(measure, standings[at], station.registered) }
+  })
+
+  prove every at, share in shares {
+    share.region == roster.stations[at].region
+      and share.amount == due(measure, standings[at], roster.stations[at].registered)
+  }
+
+  add_up(shares, roster.regions.size)
 }
 
 fn measures(candidates: [Text]) -> List<(Text, Measure)> {
@@ -66,6 +114,8 @@ fn measures(candidates: [Text]) -> List<(Text, Measure)> {
 }
 
 fn amount(measure: Measure, standing: Standing, registered: Count) -> Count {
+  claim result == due(measure, standing, registered)
+
   // A station with no accepted version adds no votes.
   claim if standing is not :accepted(_) and measure is :votes(_) | :rejected | :ballots {
     result == 0
@@ -105,15 +155,11 @@ fn add_up(shares: [Share], region_count: Size) -> Column {
   Column { regional, national: shares.sum(share => share.amount) }
 }
 
-fn row(
-  now: Moment,
-  name: Str,
-  columns: Map<Measure, Column>,
-  pick: fn(Column) -> Int,
-) -> List<Text> {
-  coverage = percent(pick(columns[:accepted]), pick(columns[:stations]))
+fn row(now: Moment, name: Str, coverage: Str, counts: [Int]) -> List<Text> {
+  claim reads(result, name, counts)
+
   var cells: List<Text> = [time.format(now), name, coverage]
-  for _, column in columns { cells.push("{pick(column)}") }
+  for number in counts { cells.push("{number}") }
   cells
 }
 

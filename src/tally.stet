@@ -122,6 +122,13 @@ pub fn Tally.standing_of(self, station: Size) -> Standing {
   standing.decide(@decisions.get(station), @sheets_of(station), has_texts)
 }
 
+pub fn Tally.standings(self) -> List<Standing> {
+  claim result.size == @election.stations.size
+  claim every station, found in result { found == @standing_of(station) }
+
+  List.filled_by(@election.stations.size, station => @standing_of(station))
+}
+
 pub fn Tally.has_conflict(self, station: Size) -> Bool {
   claim result == @is_contested(station)
 
