@@ -7,30 +7,79 @@ import ./wording
 
 type Reason = conflict | unanswered | not_texted | undeliverable
 
+data Call { observer: Size, reason: Reason }
+
 // Returns a CSV file with a row for each call. Those about one station are next to each other.
 pub fn render(count: Tally, now: Moment) -> Text {
   var out = csv.Writer.for_people(',', line_ending: :lf)
   out.write_row(["station", "region", "observer", "phone", "reason", "problem", "last_good_report"])
-  for at, station in count.election.stations {
-    has_conflict = count.has_conflict(at)
-    for member in count.teams[at] {
-      contact = count.contacts[member]
-      reason = reason_to_call(has_conflict, contact.query, now, count.timing) else continue
-      observer = count.election.observers[member]
-      out.write_row([
-        station.code,
-        count.election.regions[station.region],
-        observer.name,
-        observer.phone.for_dialing(),
-        reason.name,
-        contact.query.map(open => wording.describe(open.problem)) else "",
-        contact.thread.sheet().map(sheet => report.text_of(sheet, count.election.candidates))
-          else "",
-      ])
-    }
+  for call in list(count, now) {
+    contact = count.contacts[call.observer]
+    observer = count.election.observers[call.observer]
+    station = count.election.stations[observer.station]
+    out.write_row([
+      station.code,
+      count.election.regions[station.region],
+      observer.name,
+      observer.phone.for_dialing(),
+      call.reason.name,
+      contact.query.map(open => wording.describe(open.problem)) else "",
+      contact.thread.sheet().map(sheet => report.text_of(sheet, count.election.candidates)) else "",
+    ])
   }
 
   out.take_text()
+}
+
+fn list(count: Tally, now: Moment) -> List<Call> {
+  claim every at in 0..count.contacts.size {
+    if is_owed_a_call(count, at, now) { result.any(call => call.observer == at) }
+  }
+
+  // Nobody is called for nothing.
+  claim every call in result { has_cause(count, call) }
+
+  var calls = List<Call>()
+  for station, team in count.teams {
+    invariant every call in calls { has_cause(count, call) }
+    invariant every at, observer in count.election.observers {
+      if observer.station < station and is_owed_a_call(count, at, now) {
+        calls.any(call => call.observer == at)
+      }
+    }
+
+    has_conflict = count.has_conflict(station)
+    for done, observer in team {
+      invariant every call in calls { has_cause(count, call) }
+      invariant every at, other in count.election.observers {
+        if (other.station < station or team[..done].has(at)) and is_owed_a_call(count, at, now) {
+          calls.any(call => call.observer == at)
+        }
+      }
+
+      prove count.election.observers[observer].station == station
+      chased = count.contacts[observer].query
+      reason = reason_to_call(has_conflict, chased, now, count.timing) else continue
+      calls.push(Call { observer, reason })
+    }
+  }
+
+  calls
+}
+
+// Whether her station has a conflict, or her problem is overdue or couldn't be delivered.
+spec fn is_owed_a_call(count: Tally, observer: Int, now: Moment) -> Bool {
+  require 0 <= observer < count.contacts.size
+
+  count.is_contested(count.election.observers[observer].station)
+    or (count.contacts[observer].query is some(open)
+      and (now >= open.opened + count.timing.escalate_after or open.delivery is :refused))
+}
+
+spec fn has_cause(count: Tally, call: Call) -> Bool {
+  observer = count.election.observers.get(call.observer) else return false
+  if count.is_contested(observer.station) { return call.reason is :conflict }
+  call.reason is not :conflict and count.contacts[call.observer].thread.problem() is not none
 }
 
 fn reason_to_call(
