@@ -36,6 +36,13 @@ pub fn words_of(text: Str) -> List<Text> {
 pub fn read_text(text: Str, station_code: Str, labels: [Text]) -> Reading {
   claim if result is :part(_, _) { words_of(text).first() == station_code }
 
+  // The figures are all the words after the code and any part number.
+  claim if result is :part(_, :figures(found)) {
+    typed = words_of(text)
+    start = if typed.get(1) is some(second) and second.has('/') { 2 } else { 1 }
+    start + 2 * found.size == typed.size and is_as_typed(found, typed[start..])
+  }
+
   words = words_of(text)
   first = words.first() else return :unplaced(:wrong_station(""))
   if first != station_code { return :unplaced(:wrong_station(first)) }
@@ -63,6 +70,16 @@ pub spec fn is_as_typed(figures: [Figure], words: [Text]) -> Bool {
 pub fn read_figures(words: [Text], labels: [Text]) -> Content {
   // No word is skipped, and each count is just the digits that follow its label.
   claim if result is :figures(found) { 2 * found.size == words.size and is_as_typed(found, words) }
+
+  // Labels that each have one plain number are never questioned.
+  spec is_plain = words.size % 2 == 0 and every at in 0..words.size / 2 {
+    labels.has(words[2 * at])
+      and words[2 * at].bytes.parse_digits(10) is none
+      and words[2 * at + 1].bytes.parse_digits(10) is some(count)
+      and count <= 999_999_999
+  }
+
+  claim if is_plain { result is :figures(_) }
 
   var figures = List<Figure>()
   while 2 * figures.size < words.size {
@@ -92,6 +109,18 @@ pub spec fn shows(sheet: Sheet, figure: Figure, candidates: [Text]) -> Bool {
     or any at, count in sheet.votes { figure.label == candidates.get(at) and figure.count == count }
 }
 
+spec fn spell_out(figures: [Figure], sheet: Sheet, candidates: [Text]) -> Bool {
+  sheet.votes.size == candidates.size
+    and give_once(figures, rejected_label, sheet.rejected)
+    and give_once(figures, total_label, sheet.total)
+    and every at, count in sheet.votes { give_once(figures, candidates[at], count) }
+}
+
+spec fn give_once(figures: [Figure], label: Str, count: Count) -> Bool {
+  figures.count(figure => figure.label == label) == 1
+    and every figure in figures { figure.label != label or figure.count == count }
+}
+
 // Checks the figures from all of a report's parts. Fails with the Problem if they make no Sheet.
 pub fn assemble(figures: [Figure], candidates: [Text], registered: Count) -> Sheet {
   // Each count goes to the label that it was typed after.
@@ -109,6 +138,13 @@ pub fn assemble(figures: [Figure], candidates: [Text], registered: Count) -> She
   }
 
   claim if succeeds { result.total <= registered }
+
+  // Figures that give each of a good sheet's counts once are never refused.
+  claim every meant: Sheet {
+    if spell_out(figures, meant, candidates) and meant.total <= registered {
+      succeeds and result == meant
+    }
+  }
 
   labels: List<Text> = candidates + [rejected_label, total_label]
   missing = labels.filter(label => not figures.any(figure => figure.label == label))
