@@ -39,3 +39,10 @@ test "a missing or damaged batch isn't skipped" {
   io.remove("journal/000000002.json")
   expect replayed() fails Damaged { file: "000000002.json", .. }
 }
+
+// Otherwise a text that's delivered again after a crash wouldn't be known for a duplicate.
+test "any batch comes back exactly" (saved: Batch) {
+  save_batches(0)
+  save("journal", 1, saved)
+  expect replayed() == [saved]
+}

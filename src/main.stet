@@ -10,6 +10,7 @@ import ./gateway { Gateway }
 import ./journal { Damaged }
 import ./query { Timing }
 import ./rulings { BadRuling }
+import ./tally { Tally }
 import ./worker { AlreadyRunning }
 
 // Counts the results that election observers send by text.
@@ -38,6 +39,9 @@ Signed is cli.Cli { clerk as "--clerk NAME" }
 
 // Every text goes through the one loop that paces them.
 claim never uses Gateway.send except [worker.ask_questions]
+
+// The tally changes only as an event is journaled, or as the journal is replayed.
+claim never uses Tally.apply except [worker.record, worker.start_up]
 
 const shutdown_grace = 30s
 

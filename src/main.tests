@@ -6,7 +6,7 @@ import server/scenarios {
   FakeResponse, HostProcess, PeerRequest, Peers, peer_address, read_file, run_command, set_peer,
   start_command, wait, write_file,
 }
-import ./events { Sms }
+import ./events { Ruling, Sms }
 import ./sample { ama, esi, kofi, yaw }
 
 data Delivered { to: Text, text: Text }
@@ -212,6 +212,21 @@ test "the clerks get an undeliverable question at once, and an unanswered one la
   })
 }
 
+test "a restart doesn't put off the clerks' call, or repeat the question" {
+  with_election(() => {
+    drop_text("a", esi, "hello")
+    _ = start_command("run vote --escalate-after 1m")
+    wait(40s)
+    scenarios.power_loss()
+    process = start_command("run vote --escalate-after 1m")
+    wait(17s)
+    expect calls().is_empty()
+    wait(10s)
+    expect calls() == ["Esi unanswered"] and Peers.times.size == 1
+    stop(process)
+  })
+}
+
 const confirm_ga01 = `confirm vote GA01 "ADO 20 BOA 10 REJ 1 TOTAL 31" --clerk Efua`
 
 test "a clerk settles a conflict, and can take the station out again" {
@@ -230,6 +245,29 @@ test "a clerk settles a conflict, and can take the station out again" {
     wait(7s)
     expect calls().is_empty() and national() == "0 0 0 0"
     stop(process)
+  })
+}
+
+test "a text and a ruling that come back after a crash don't undo their corrections" {
+  sent = Moment.epoch() + 123_456us
+  text = json.encode(Sms { from: ama, sent, text: ga01 })
+  correction = json.encode(Sms { from: ama, sent, text: "GA01 ADO 20 BOA 10 REJ 1 TOTAL 31" })
+  ruling = json.encode(Ruling { station: "GA02", verdict: :exclude, clerk: "Efua", made: sent })
+  with_election(() => {
+    write_file("vote/inbox/a", "{text}\n{correction}")
+    write_file("vote/rulings/0", ruling)
+    expect run_command(confirm_ga01.replace("GA01", "GA02")).exit_code == 0
+    _ = start_worker()
+    wait(2s)
+    scenarios.power_loss()
+
+    write_file("vote/inbox/z", text)
+    write_file("vote/rulings/z", ruling)
+    process = start_worker()
+    wait(2s)
+    stop(process)
+    expect national() == "40 20 2 62"
+    expect read_file("vote/inbox/z") is none and read_file("vote/rulings/z") is none
   })
 }
 
