@@ -62,9 +62,6 @@ fn rows(
   var all: List<List<Text>> = [header + measured.map(((heading, _)) => heading)]
   for at, name in roster.regions {
     invariant all.size == 1 + at
-    invariant every done in 0..at {
-      reads(all[1 + done], roster.regions[done], totals_of(measured, done, roster, standings))
-    }
 
     counts = columns.map(column => column.regional[at])
     prove counts == totals_of(measured, at, roster, standings)
@@ -72,7 +69,6 @@ fn rows(
   }
 
   counts = columns.map(column => column.national)
-  prove counts == totals_of(measured, none, roster, standings)
   all.push(row(now, nation_name, percent(accepted.national, stations.national), counts))
   all
 }

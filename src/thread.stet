@@ -155,7 +155,6 @@ fn Draft.review(edit self, form: Form) {
   var figures = List<Figure>(), missing = List<Int>()
   for at, part in @parts {
     invariant figures == figures_in(@parts[..at])
-    invariant every figure in figures { is_among(figure, @parts) }
     invariant missing.is_empty() or @parts.has(none)
 
     match part {

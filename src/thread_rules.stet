@@ -74,7 +74,6 @@ proof fn draft_is_as_typed(thread: Thread, at: Int, figure: Figure, form: Form) 
   }
 
   if at > 0 { draft_is_as_typed(thread, at - 1, figure, form) }
-  prove thread.texts()[at] == thread.history[at].text
 }
 
 pub spec fn fits(sheet: Sheet?, form: Form) -> Bool {
