@@ -16,6 +16,8 @@ pub fn save(folder: Path, number: Int, batch: Batch) {
 }
 
 pub fn replay(folder: Path, apply: fn(Batch)) {
+  claim if succeeds { io.sync(folder) returned _ }
+
   io.make_folders(folder)
 
   // A run that was killed may have saved a batch whose name wouldn't yet survive a power cut.

@@ -72,6 +72,23 @@ test "texts become regular snapshots" {
   })
 }
 
+test "each snapshot is kept under its time" {
+  with_election(() => {
+    process = start_worker()
+    wait(1s)
+    first = read_file("vote/totals.csv") else panic("the worker has started")
+    drop_text("a", ama, ga01)
+    wait(6s)
+    stop(process)
+    latest = read_file("vote/totals.csv") else panic("the worker has started")
+    expect first != latest
+    for totals in [first, latest] {
+      as_of = csv.rows(totals, ',')[1][0].replace(":", "")
+      expect read_file("vote/snapshots/{as_of}.csv") == totals
+    }
+  })
+}
+
 test "a report's parts are joined across a power cut, and stopping publishes them" {
   with_election(() => {
     drop_text("a", yaw, "AS01 1/2 ADO 5 BOA 6")
@@ -144,6 +161,18 @@ test "a wrong sum is questioned, and the correction counts" {
   })
 }
 
+test "a missing part is asked for only after the wait" {
+  with_election(() => {
+    drop_text("a", yaw, "AS01 1/2 ADO 5 BOA 6")
+    process = start_command("run vote --part-wait 20s")
+    wait(19s)
+    expect recipients().is_empty()
+    wait(3s)
+    expect recipients() == [yaw]
+    stop(process)
+  })
+}
+
 test "questions keep their distance, even across a restart" {
   with_election(() => {
     for at, from in [yaw, ama, esi] { drop_text("{at}", from, "hello") }
@@ -198,8 +227,9 @@ fn calls() -> List<Text> {
 }
 
 test "the clerks get an undeliverable question at once, and an unanswered one later" {
+  refusal = each(scenarios.PeerResponse.status(400), :status(422))
   with_election(() => {
-    set_peer("sms", :status(400))
+    set_peer("sms", refusal)
     for from in [ama, esi] { drop_text(from, from, "hello") }
     process = start_command("run vote --escalate-after 1m")
     wait(3s)
@@ -268,6 +298,20 @@ test "a text and a ruling that come back after a crash don't undo their correcti
     stop(process)
     expect national() == "40 20 2 62"
     expect read_file("vote/inbox/z") is none and read_file("vote/rulings/z") is none
+  })
+}
+
+test "rulings that wait for the worker are taken in the order that they were made" {
+  with_election(() => {
+    for votes in 1..=20 {
+      figures = "ADO {votes} BOA 0 REJ 0 TOTAL {votes}"
+      expect run_command("confirm vote GA01 \"{figures}\" --clerk Efua").exit_code == 0
+    }
+
+    process = start_worker()
+    wait(2s)
+    stop(process)
+    expect national() == "20 0 0 20"
   })
 }
 

@@ -145,7 +145,7 @@ fn Model.rule(edit self, place: Place, version: Version?) {
 }
 
 // Tries to text whoever has waited longest, and returns who that is and what about.
-fn Model.ask(edit self, delivery: Delivery, now: Moment) -> (Person, Text)? {
+fn Model.ask(edit self, delivery: Delivery, now: Moment) -> (Person, Trouble)? {
   (_, _, first) = try @pages
     .filter_map((person, page) => {
       open = try page.trouble
@@ -158,7 +158,7 @@ fn Model.ask(edit self, delivery: Delivery, now: Moment) -> (Person, Text)? {
   trouble.delivery = delivery
   trouble.due = now + 30s
   if delivery is :sent { trouble.texts += 1 }
-  (Person.all[first], trouble.mistake)
+  (Person.all[first], trouble)
 }
 
 fn Model.versions(self, place: Place) -> List<Version> {
@@ -253,7 +253,12 @@ fn by_heading(file: Str) -> List<Map<Text, Text>> {
 }
 
 // The program and the model, which are told the same things.
-type Evening { count: Tally, model: Model = Model {}, now: Moment = Moment.epoch() }
+type Evening {
+  count: Tally,
+  model: Model = Model {},
+  now: Moment = Moment.epoch(),
+  keys: Map<Text, (Person, Moment)> = Map(),
+}
 
 fn Evening.send(edit self, person: Person, message: Message, named: Place? = none) {
   place = named else person.post else :accra
@@ -281,14 +286,21 @@ fn Evening.rule(edit self, place: Place, figures: Figures?) {
 
 fn Evening.ask(edit self, delivery: Delivery) {
   found = @count.next_question(@now)
-  (person, mistake) = @model.ask(delivery, @now) else {
+  (person, trouble) = @model.ask(delivery, @now) else {
     expect found is none
     return
   }
 
   question = found else panic("{person.name} is due a question")
   expect question.to == "+233{person.dialed[1..].replace(" ", "")}"
-  expect person.post is some(place) and question.text.starts_with("{place.code}: {mistake}. ")
+  expect person.post is some(place)
+    and question.text.starts_with("{place.code}: {trouble.mistake}. ")
+
+  // A question keeps its key from one try to the next, and shares it with no other.
+  asked = (person, trouble.changed)
+  expect @keys.all((key, other) => (key == question.key) == (other == asked))
+  @keys[question.key] = asked
+
   _ = @count.apply(:attempt(Attempt { to: question.to, question: question.id, delivery }), @now)
 }
 
