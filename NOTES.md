@@ -6,6 +6,10 @@ Each has the answer that the program gives today.
   report?** The one that it completed, if that passed its checks, though it may mix two attempts.
 - **Does a ruling come between the parts of a report?** Yes. It settles the parts that were already
   in, so they're asked for again. Rule 8 is about the texts that no ruling has settled.
+- **Can a text that was held up take a good report away?** Yes, if it was sent between the report's
+  parts and keeps them from joining. The result is the same as if it had arrived on time.
+- **Which of two rulings is the later, if they reach the worker out of order?** The one that it takes
+  last. So an old ruling that's mended and put back from rejected/ replaces a newer one.
 
 ## Rules that must always hold
 1. My station counts once, with one version of its figures, or not at all.
@@ -36,6 +40,7 @@ Each has the answer that the program gives today.
 - Parts that are sent in order, from the first to the last, with no other text between them, are one report. Duplicates and ignored replies don't come between. Once the last is in, that report is checked by itself, even if one of its parts had completed an older one. If it isn't good, its own mistake is the problem, and an unreadable part can be resent alone.
 - Otherwise a part joins those that are held, and replaces any earlier copy. Once all the parts are in and readable they're used up, so a correction needs all of them again. A spare copy of a good report's part raises no question.
 - A missing part is asked for after `--part-wait`, and any other mistake at once. The oldest question goes first, and a failed one waits 30 s.
+- After a restart, the first question waits for the gap or what's left of Retry-After, whichever is longer. A clock that was set back can't make that longer than the gateway asked for.
 - An observer has one open question at a time. The same mistake again gets no new text, and a correction withdraws a question that hasn't gone out.
 - A problem goes to the clerks `--escalate-after` its first bad text arrived, whether or not a question went out. It goes at once if it's undeliverable, or would need a fourth question.
 - A conflict lists all of the station's observers for a call, and ends when they agree or a clerk rules.

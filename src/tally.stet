@@ -39,6 +39,7 @@ pub type Tally {
   claim every team in @teams {
     every at in 1..team.size { team[at - 1] < team[at] }
   }
+
   claim every at, observer in @election.observers { @teams[observer.station].has(at) }
   claim every station, team in @teams {
     every member in team {
@@ -46,6 +47,7 @@ pub type Tally {
     }
   }
 
+  // A clerk's figures fit their station's form too.
   claim every station, decision in @decisions {
     station < @election.stations.size
       and if decision is :confirm(sheet) { thread.fits(sheet, form_at(@election, station)) }
