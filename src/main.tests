@@ -315,6 +315,20 @@ test "rulings that wait for the worker are taken in the order that they were mad
   })
 }
 
+test "an old ruling that's put back doesn't undo a newer one" {
+  old_ruling = Ruling { station: "GA01", verdict: :exclude, clerk: "Efua", made: Moment.epoch() }
+  with_election(() => {
+    expect run_command(confirm_ga01).exit_code == 0
+    process = start_worker()
+    wait(2s)
+    write_file("vote/rulings/mended", json.encode(old_ruling))
+    wait(2s)
+    stop(process)
+    expect national() == "20 10 1 31"
+    expect process.stderr().contains("ignored a ruling on GA01 by Efua")
+  })
+}
+
 test "a clerk's slip is refused on the spot" {
   with_election(() => {
     expect run_command(confirm_ga01.replace("31", "13")) == scenarios.CommandResult {
