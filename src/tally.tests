@@ -106,6 +106,29 @@ test "a later ruling replaces an earlier one, even if that's delivered again" {
   expect tally.standing_of(0) is :excluded
 }
 
+// Each ruling confirms that many votes for ADO, or with none, excludes the station.
+test "the ruling that was made last stands, in whatever order they arrive" (
+  verdicts: List<u8?>,
+  seed: u32,
+) {
+  var arrivals = List<Event>(), rng = random.new(seed), tally = empty_tally()
+  for at, votes in verdicts {
+    figures = votes.map(count => "ADO {count} BOA 0 REJ 0 TOTAL {count}")
+    arrivals.push(ruling_at(at, if figures is some(typed) { :confirm(typed) } else { :exclude }))
+  }
+
+  rng.shuffle(edit arrivals)
+  for event in arrivals { _ = tally.apply(event, minute(verdicts.size)) }
+  if verdicts.last() is some(votes) { expect tally.counted() == votes.map(count => Int(count)) }
+}
+
+test "a ruling that's dated in the future can still be replaced" {
+  var tally = empty_tally()
+  _ = tally.apply(ruling_at(999, confirmed), minute(each(0, 999)))
+  _ = tally.apply(ruling_at(1, :exclude), minute(1))
+  expect tally.standing_of(0) is :excluded
+}
+
 test "a ruling that doesn't add up changes nothing" {
   var tally = empty_tally()
   deliver(edit tally, 0, ama, good)
