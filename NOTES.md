@@ -8,8 +8,6 @@ Each has the answer that the program gives today.
   in, so they're asked for again. Rule 8 is about the texts that no ruling has settled.
 - **Can a text that was held up take a good report away?** Yes, if it was sent between the report's
   parts and keeps them from joining. The result is the same as if it had arrived on time.
-- **Which of two rulings is the later, if they reach the worker out of order?** The one that it takes
-  last. So an old ruling that's mended and put back from rejected/ replaces a newer one.
 
 ## Rules that must always hold
 1. My station counts once, with one version of its figures, or not at all.
@@ -45,4 +43,5 @@ Each has the answer that the program gives today.
 - A problem goes to the clerks `--escalate-after` its first bad text arrived, whether or not a question went out. It goes at once if it's undeliverable, or would need a fourth question.
 - A conflict lists all of the station's observers for a call, and ends when they agree or a clerk rules.
 - A ruling replaces any earlier one, and settles every text about its station that the worker had taken in when it was made.
+- A ruling that's older than the one in force is logged and ignored. But any ruling replaces one that's dated in the future.
 - Coverage is rounded down, so 100.0% means every station.

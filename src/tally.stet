@@ -21,7 +21,7 @@ pub type Tally {
   // The observers at each of the election's stations.
   pub readonly teams: List<List<Size>>,
   // The clerks' latest decision about each station that has one.
-  decisions: Map<Size, Decision> = Map(),
+  decisions: Map<Size, Ruled> = Map(),
   // Every text and ruling so far, since one may be delivered again.
   seen: Set<Event> = Set(),
   // What the gateway asked for after the latest attempt.
@@ -48,14 +48,16 @@ pub type Tally {
   }
 
   // A clerk's figures fit their station's form too.
-  claim every station, decision in @decisions {
+  claim every station, ruled in @decisions {
     station < @election.stations.size
-      and if decision is :confirm(sheet) { thread.fits(sheet, form_at(@election, station)) }
+      and if ruled.decision is :confirm(sheet) { thread.fits(sheet, form_at(@election, station)) }
   }
 
   claim every method {
     identical(@election, old @election) and @timing == old @timing
   }
+
+data Ruled { decision: Decision, made: Moment }
 
 data Pause { began: Moment, length: Duration }
 
@@ -96,7 +98,7 @@ pub fn Tally.apply(edit self, event: Event, now: Moment) -> Outcome {
   }
 
   claim if is_new and event is :text(sms) { @has_heard(old self, sms, now) }
-  claim if is_new and event is :ruling(ruling) { @has_obeyed(old self, ruling) }
+  claim if is_new and event is :ruling(ruling) { @has_obeyed(old self, ruling, now) }
   claim if event is :attempt(_) { @counts_the_same_as(old self) }
   claim @keeps_deadlines(old self, now)
 
@@ -109,8 +111,8 @@ pub fn Tally.apply(edit self, event: Event, now: Moment) -> Outcome {
 }
 
 pub fn Tally.standing_of(self, station: Size) -> Standing {
-  claim if @decisions.get(station) is some(:confirm(sheet)) { result == :accepted(sheet) }
-  claim (result is :excluded) == (@decisions.get(station) is some(:exclude))
+  claim if @decision_on(station) is some(:confirm(sheet)) { result == :accepted(sheet) }
+  claim (result is :excluded) == (@decision_on(station) is some(:exclude))
 
   // Without a ruling, a version counts exactly when it's the only one that its observers report.
   claim if not @decisions.has(station) {
@@ -121,7 +123,7 @@ pub fn Tally.standing_of(self, station: Size) -> Standing {
   }
 
   has_texts = @teams[station].any(observer => not @contacts[observer].thread.is_empty())
-  standing.decide(@decisions.get(station), @sheets_of(station), has_texts)
+  standing.decide(@decision_on(station), @sheets_of(station), has_texts)
 }
 
 pub fn Tally.standings(self) -> List<Standing> {
@@ -134,7 +136,7 @@ pub fn Tally.standings(self) -> List<Standing> {
 pub fn Tally.has_conflict(self, station: Size) -> Bool {
   claim result == @is_contested(station)
 
-  standing.has_conflict(@decisions.get(station), @sheets_of(station))
+  standing.has_conflict(@decision_on(station), @sheets_of(station))
 }
 
 // Returns the question that has been due for longest.
@@ -163,6 +165,8 @@ pub fn Tally.pause_left(self, now: Moment) -> Duration {
   max(pause.length - max(now - pause.began, 0s), 0s)
 }
 
+fn Tally.decision_on(self, station: Size) -> Decision? { (try @decisions.get(station)).decision }
+
 fn Tally.sheets_of(self, station: Size) -> List<Sheet> {
   claim every sheet: Sheet { result.has(sheet) == @has_report(station, sheet) }
 
@@ -186,13 +190,18 @@ fn Tally.receive(edit self, sms: Sms, now: Moment) -> Outcome {
 }
 
 fn Tally.rule(edit self, ruling: Ruling, now: Moment) -> Outcome {
-  claim @has_obeyed(old self, ruling) and @keeps_deadlines(old self, now)
+  claim @has_obeyed(old self, ruling, now) and @keeps_deadlines(old self, now)
 
   (station, decision) = rulings.interpret(ruling, @election) catch e {
     return :bad_ruling(e.reason)
   }
 
-  @decisions[station] = decision
+  // A ruling that's dated in the future would otherwise outrank every correction to it.
+  if @decisions.get(station) is some(current) and ruling.made < current.made <= now {
+    return :bad_ruling("A later ruling stands")
+  }
+
+  @decisions[station] = Ruled { decision, made: ruling.made }
 
   // It settles only the texts that the clerk could have known about.
   form = Form {

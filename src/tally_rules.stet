@@ -59,7 +59,7 @@ pub spec fn Tally.is_contested(self, station: Size) -> Bool {
   any at, observer in @election.observers {
     observer.station == station
       and @contacts[at].thread.sheet() is some(sheet)
-      and match @decisions.get(station) {
+      and match @decision_on(station) {
         some(:confirm(confirmed)) => sheet != confirmed
         some(:exclude) => true
         none => @has_other_report(station, sheet)
@@ -97,13 +97,19 @@ spec fn Tally.has_heard(self, before: Tally, sms: Sms, now: Moment) -> Bool {
 }
 
 // A good ruling decides its own station, and settles just the texts about it that were already in.
-spec fn Tally.has_obeyed(self, before: Tally, ruling: Ruling) -> Bool {
+// One that's older than the ruling in force changes nothing, unless that one's date is yet to come.
+spec fn Tally.has_obeyed(self, before: Tally, ruling: Ruling, now: Moment) -> Bool {
   (station, decision) = rulings.interpret(ruling, @election) catch _ {
     return @counts_the_same_as(before)
   }
 
+  if before.decisions.get(station) is some(current) and ruling.made < current.made <= now {
+    return @counts_the_same_as(before)
+  }
+
+  ruled = Ruled { decision, made: ruling.made }
   is_decided = every other: Size {
-    @decisions.get(other) == if other == station { decision } else { before.decisions.get(other) }
+    @decisions.get(other) == if other == station { ruled } else { before.decisions.get(other) }
   }
 
   is_decided
