@@ -257,6 +257,22 @@ test "a restart doesn't put off the clerks' call, or repeat the question" {
   })
 }
 
+test "a clock that's set back hides neither a correction nor a problem" {
+  with_election(() => {
+    drop_text("a", ama, ga01)
+    drop_text("b", esi, "hello")
+    process = start_command("run vote --escalate-after 1m")
+    wait(10s)
+    sent = Moment.from_ms(scenarios.checkpoint().at)
+    scenarios.move_clock(-24h)
+    correction = Sms { from: ama, sent, text: "GA01 ADO 20 BOA 10 REJ 1 TOTAL 31" }
+    write_file("vote/inbox/c", json.encode(correction))
+    wait(1m)
+    stop(process)
+    expect (national(), calls()) == ("20 10 1 31", ["Esi unanswered"])
+  })
+}
+
 const confirm_ga01 = `confirm vote GA01 "ADO 20 BOA 10 REJ 1 TOTAL 31" --clerk Efua`
 
 test "a clerk settles a conflict, and can take the station out again" {
