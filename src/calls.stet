@@ -67,13 +67,15 @@ fn list(count: Tally, now: Moment) -> List<Call> {
   calls
 }
 
-// Whether her station has a conflict, or her problem is overdue or couldn't be delivered.
+// Whether her station has a conflict, or her problem couldn't be delivered or isn't known to be
+// recent.
 spec fn is_owed_a_call(count: Tally, observer: Int, now: Moment) -> Bool {
   require 0 <= observer < count.contacts.size
 
   count.is_contested(count.election.observers[observer].station)
     or (count.contacts[observer].query is some(open)
-      and (now >= open.opened + count.timing.escalate_after or open.delivery is :refused))
+      and (open.delivery is :refused
+        or not (open.opened <= now < open.opened + count.timing.escalate_after)))
 }
 
 spec fn has_cause(count: Tally, call: Call) -> Bool {

@@ -45,6 +45,18 @@ test "a text dated in the future can still be corrected" {
   expect tally.counted() == 20
 }
 
+// Each text is the minute that the worker's clock shows as it arrives, and ADO's votes.
+test "texts that arrive in order are read in order, whatever the clock shows" (
+  texts: List<(i8, u8)>,
+) {
+  var tally = empty_tally()
+  for at, (clock, votes) in texts {
+    text = "GA01 ADO {votes} BOA 0 REJ 0 TOTAL {votes}"
+    _ = tally.apply(:text(Sms { from: ama, sent: minute(at), text }), minute(clock))
+    expect tally.counted() == Int(votes)
+  }
+}
+
 test "questions go oldest first, and a correction withdraws one" {
   var tally = empty_tally()
   deliver(edit tally, 0, kofi, wrong_sum)
