@@ -33,14 +33,14 @@ Each has the answer that the program gives today.
 - A candidate's code is up to 8 letters, and a station's up to 12 letters and digits. A figure is at most 999,999,999, and a report has at most 99 parts.
 - Case doesn't matter. Spaces and `, ; : =` separate words, and a last full stop is dropped. `1,200` is questioned.
 - A reply such as "OK" or "Thank you" is ignored.
-- An observer's texts are read in the order that they were sent, and in order of arrival if they tie. One that's dated in the future is dated at its arrival.
+- An observer's texts are read in the order that they were sent, and in order of arrival if they tie. One that's dated in the future is dated at its arrival, but a clock that was set back can't put it before her earlier ones.
 - A text with the same sender, time and words as an earlier one, all written the same way, is a duplicate.
 - Parts that are sent in order, from the first to the last, with no other text between them, are one report. Duplicates and ignored replies don't come between. Once the last is in, that report is checked by itself, even if one of its parts had completed an older one. If it isn't good, its own mistake is the problem, and an unreadable part can be resent alone.
 - Otherwise a part joins those that are held, and replaces any earlier copy. Once all the parts are in and readable they're used up, so a correction needs all of them again. A spare copy of a good report's part raises no question.
 - A missing part is asked for after `--part-wait`, and any other mistake at once. The oldest question goes first, and a failed one waits 30 s.
 - After a restart, the first question waits for the gap or what's left of Retry-After, whichever is longer. A clock that was set back can't make that longer than the gateway asked for.
 - An observer has one open question at a time. The same mistake again gets no new text, and a correction withdraws a question that hasn't gone out.
-- A problem goes to the clerks `--escalate-after` its first bad text arrived, whether or not a question went out. It goes at once if it's undeliverable, or would need a fourth question.
+- A problem goes to the clerks `--escalate-after` its first bad text arrived, whether or not a question went out. It goes at once if it's undeliverable, or would need a fourth question. It's also listed while a clock that was set back shows a time before that text's arrival.
 - A conflict lists all of the station's observers for a call, and ends when they agree or a clerk rules.
 - A ruling replaces any earlier one, and settles every text about its station that the worker had taken in when it was made.
 - A ruling that's older than the one in force is logged and ignored. But any ruling replaces one that's dated in the future.

@@ -67,5 +67,6 @@ pub fn Query.needs_clerk(self, now: Moment, timing: Timing) -> Bool {
     :refused => true
   }
 
-  is_beyond_texts or now >= @opened + timing.escalate_after
+  // If the clock has been set back to before it was opened, there's no telling how old it is.
+  is_beyond_texts or now < @opened or now >= @opened + timing.escalate_after
 }

@@ -181,8 +181,8 @@ fn Tally.receive(edit self, sms: Sms, now: Moment) -> Outcome {
   reading = report.read_text(sms.text, station.code, @election.labels())
   form = Form { candidates: @election.candidates, registered: station.registered }
 
-  // A text that's dated in the future would otherwise outrank every correction to it.
-  @contacts[observer].thread.add(Dated { sent: min(sms.sent, now), received: now, reading }, form)
+  sent = @contacts[observer].thread.date_for(sms.sent, now)
+  @contacts[observer].thread.add(Dated { sent, received: now, reading }, form)
 
   // Strangers' texts are numbered too, so that ids stay the same when the roster is corrected.
   @contacts[observer].follow_up(@seen.size, now, @timing)

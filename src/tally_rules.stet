@@ -88,7 +88,8 @@ spec fn Tally.has_heard(self, before: Tally, sms: Sms, now: Moment) -> Bool {
       if Phone.read(sms.from) == observer.phone and not is_courtesy(sms.text) {
         code = @election.stations[observer.station].code
         reading = report.read_text(sms.text, code, @election.labels())
-        text = Dated { sent: min(sms.sent, now), received: now, reading }
+        sent = before.contacts[at].thread.date_for(sms.sent, now)
+        text = Dated { sent, received: now, reading }
         @contacts[at].thread.texts() == thread.with_text(before.contacts[at].thread.texts(), text)
       } else {
         @contacts[at] == before.contacts[at]

@@ -46,6 +46,19 @@ pub fn Thread.sheet(self) -> Sheet? { (try @history.last()).draft.sheet }
 // What's wrong with the texts that were sent since then.
 pub fn Thread.problem(self) -> Problem? { (try @history.last()).draft.problem }
 
+// The date that a new text is read under. One that's dated in the future is dated at its arrival,
+// or it would outrank every correction to it.
+pub fn Thread.date_for(self, sent: Moment, now: Moment) -> Moment {
+  claim if sent <= now { result == sent }
+  claim result <= now or any step in @history { result <= step.text.sent }
+
+  // Even if the clock has been set back, it doesn't go before a text that's dated no later.
+  claim every step in @history { (step.text.sent <= result) == (step.text.sent <= sent) }
+
+  latest = @history.last()?.text.sent else now
+  min(sent, max(now, latest))
+}
+
 pub fn Thread.add(edit self, text: Dated, form: Form) {
   claim is_permutation(@texts(), (old self).texts() + [text])
   claim @texts() == with_text((old self).texts(), text)
