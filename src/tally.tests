@@ -201,6 +201,19 @@ test "a report that's sent again in full is questioned about its own mistake" {
     and text.contains("The votes and REJ add up to 221, but TOTAL is 222")
 }
 
+test "the same mistake again gets no new text, even if it's sent in parts" {
+  var tally = tally_of([top, bottom_wrong_sum], false)
+  question = tally.next_question(minute(10)) else panic("the sum is wrong")
+  delivery = each(query.Delivery.sent, :refused)
+  _ = tally.apply(:attempt(Attempt { to: ama, question: question.id, delivery }), minute(10))
+  listed = calls.render(tally, minute(12))
+
+  deliver(edit tally, 11, ama, "GA01 {top}")
+  deliver(edit tally, 12, ama, "GA01 {bottom_wrong_sum}")
+  expect tally.waiting_question() is none
+  expect calls.render(tally, minute(12)) == listed
+}
+
 test "an unreadable part of a report that's sent again in full can be resent alone" {
   var tally = tally_of([bottom_wrong_sum, top, "2/2 BOA 9B REJ 3 TOTAL 221"], each(false, true))
   expect tally.waiting_question() is some(text) and text.contains("Please resend part 2/2")
