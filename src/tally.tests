@@ -334,3 +334,27 @@ test "a report that's sent in full is checked by itself, whatever came before" (
     expect_settled(tally, version.figures.replace(",", " "))
   }
 }
+
+// After each try at a report, the channel may have time for a question.
+test "nobody is asked the same thing twice running about one problem" (
+  tries: List<(Sending, Bool)>,
+  repeats: PartCount,
+) {
+  var tally = empty_tally(), now = 0, last_asked: Text? = none
+  for (sending, is_channel_free) in tries {
+    for _ in 0..repeats {
+      for text in sending.texts() {
+        now += 1
+        deliver(edit tally, now, ama, text)
+        if tally.contacts[0].thread.problem() is none { last_asked = none }
+      }
+
+      if is_channel_free and tally.next_question(minute(now + 3)) is some(question) {
+        expect last_asked != question.text
+        last_asked = question.text
+        attempt = Attempt { to: ama, question: question.id, delivery: :sent }
+        _ = tally.apply(:attempt(attempt), minute(now))
+      }
+    }
+  }
+}
