@@ -39,7 +39,7 @@ Each has the answer that the program gives today.
 - Otherwise a part joins those that are held, and replaces any earlier copy. Once all the parts are in and readable they're used up, so a correction needs all of them again. A spare copy of a good report's part raises no question.
 - A missing part is asked for after `--part-wait`, and any other mistake at once. The oldest question goes first, and a failed one waits 30 s.
 - After a restart, the first question waits for the gap or what's left of Retry-After, whichever is longer. A clock that was set back can't make that longer than the gateway asked for.
-- An observer has one open question at a time. The same mistake again gets no new text, and a correction withdraws a question that hasn't gone out.
+- An observer has one open question at a time. The mistake that she was last asked about gets no new text, even if it comes again in parts, and a correction withdraws a question that hasn't gone out.
 - A problem goes to the clerks `--escalate-after` its first bad text arrived, whether or not a question went out. It goes at once if it's undeliverable, or would need a fourth question. It's also listed while a clock that was set back shows a time before that text's arrival.
 - A conflict lists all of the station's observers for a call, and ends when they agree or a clerk rules.
 - A ruling replaces any earlier one, and settles every text about its station that the worker had taken in when it was made.

@@ -59,7 +59,7 @@ fn Version.mistake_at(self, place: Place) -> Text? {
 }
 
 // An observer's open problem. `since` is when she last had none, and `changed` is when it became
-// this mistake.
+// this mistake. `told` is the last mistake that the gateway sent or refused, and which it did.
 data Trouble {
   mistake: Text,
   since: Moment,
@@ -67,6 +67,7 @@ data Trouble {
   due: Moment,
   delivery: Delivery = :waiting,
   texts: Int,
+  told: (Text, Delivery)?,
 }
 
 // What's known of one observer. `top` and `bottom` are the parts that are held.
@@ -126,7 +127,9 @@ fn Page.complain(edit self, mistake: Str, now: Moment, wait: Duration) {
   if @trouble?.mistake == mistake { return }
   since = @trouble?.since else now
   texts = @trouble?.texts else 0
-  @trouble = Trouble { mistake, since, changed: now, due: now + wait, texts }
+  told = copy @trouble?.told
+  delivery: Delivery = if told is some((same, how)) and same == mistake { how } else { :waiting }
+  @trouble = Trouble { mistake, since, changed: now, due: now + wait, delivery, texts, told }
 }
 
 // `pages` has the observers who have sent something since their station's last ruling.
@@ -158,6 +161,7 @@ fn Model.ask(edit self, delivery: Delivery, now: Moment) -> (Person, Trouble)? {
   trouble.delivery = delivery
   trouble.due = now + 30s
   if delivery is :sent { trouble.texts += 1 }
+  if delivery is not :waiting { trouble.told = (trouble.mistake, delivery) }
   (Person.all[first], trouble)
 }
 

@@ -18,7 +18,11 @@ pub type Query {
   pub readonly ask_at: Moment,
   pub readonly delivery: Delivery = :waiting,
   pub readonly questions_sent: Int = 0,
+  // The latest question that the gateway sent or refused.
+  last_asked: Asked? = none,
 }
+
+data Asked { problem: Problem, delivery: Delivery }
 
 pub fn Query.new(id: Size, problem: Problem, now: Moment, timing: Timing) -> Query {
   claim result.opened == now
@@ -38,7 +42,11 @@ pub fn Query.update(edit self, id: Size, problem: Problem, now: Moment, timing: 
     ..Query(id, problem, now, timing),
     opened: @opened,
     questions_sent: @questions_sent,
+    last_asked: @last_asked,
   }
+
+  // A report that's resent in parts has a part missing for a while, and then its old mistake again.
+  if @last_asked is some(asked) and asked.problem == problem { @delivery = asked.delivery }
 }
 
 pub fn Query.is_due(self, now: Moment) -> Bool {
@@ -53,8 +61,12 @@ pub fn Query.note_attempt(edit self, id: Size, delivery: Delivery, now: Moment) 
   if id != @id { return }
   @delivery = delivery
 
-  // It goes to the back of the line, so that one bad number can't block the channel.
-  if delivery is :waiting { @ask_at = now + retry_wait }
+  if delivery is :waiting {
+    // It goes to the back of the line, so that one bad number can't block the channel.
+    @ask_at = now + retry_wait
+  } else {
+    @last_asked = Asked { problem: @problem, delivery }
+  }
 }
 
 pub fn Query.needs_clerk(self, now: Moment, timing: Timing) -> Bool {
