@@ -161,6 +161,29 @@ test "a wrong sum is questioned, and the correction counts" {
   })
 }
 
+// Restarts the worker with one of the roster's files changed, and returns all that Esi was asked.
+fn asked_around_change(text: Str, file: Str, contents: Str) -> List<Text> {
+  with_election(() => {
+    drop_text("a", esi, text)
+    first = start_worker()
+    wait(4s)
+    stop(first)
+    write_file("vote/{file}", contents)
+    second = start_worker()
+    wait(4s)
+    stop(second)
+  })
+
+  expect Peers.times.size == Peers.delivered.size
+  Peers.delivered.values().map(question => question.text)
+}
+
+test "a mistake that a corrected roster brings to light is asked about" {
+  moved = sample.observers.replace("GA02", "GA01")
+  asked = asked_around_change("GA01 ADO 1 BOA 1 REJ 1 TOTAL 4", "observers.csv", moved)
+  expect asked.size == 2 and asked[1].contains("add up to 3, but TOTAL is 4")
+}
+
 test "a missing part is asked for only after the wait" {
   with_election(() => {
     drop_text("a", yaw, "AS01 1/2 ADO 5 BOA 6")
