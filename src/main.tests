@@ -6,6 +6,7 @@ import server/scenarios {
   FakeResponse, HostProcess, PeerRequest, Peers, peer_address, read_file, run_command, set_peer,
   start_command, wait, write_file,
 }
+import ./election { Election }
 import ./events { Ruling, Sms }
 import ./sample { ama, esi, kofi, yaw }
 
@@ -182,6 +183,27 @@ test "a mistake that a corrected roster brings to light is asked about" {
   moved = sample.observers.replace("GA02", "GA01")
   asked = asked_around_change("GA01 ADO 1 BOA 1 REJ 1 TOTAL 4", "observers.csv", moved)
   expect asked.size == 2 and asked[1].contains("add up to 3, but TOTAL is 4")
+}
+
+test "after any change to the roster, she's asked just once about the problem that she then has" {
+  text = each("hello", "GA01 ADO 1", "GA02 ADO 1", "GA02 ADO 450 BOA 0 REJ 0 TOTAL 450")
+  candidates = "{sample.candidates}OWU,Yaa Owusu\n"
+  stations = sample.stations.replace("400", "420")
+  observers = sample.observers.replace("GA02", "GA01")
+  (file, contents, roster) = each(
+    ("candidates.csv", candidates, Election.read(candidates, sample.stations, sample.observers)),
+    ("stations.csv", stations, Election.read(sample.candidates, stations, sample.observers)),
+    ("observers.csv", observers, Election.read(sample.candidates, sample.stations, observers)),
+  )
+
+  var due = List<Text>()
+  for in_force in [sample.small_election(), roster] {
+    var count = Tally(in_force, Timing { part_wait: 3m, escalate_after: 30m })
+    sample.deliver(edit count, 0, esi, text)
+    if count.next_question(sample.minute(0)) is some(question) { due.push_unique(question.text) }
+  }
+
+  expect asked_around_change(text, file, contents) == due
 }
 
 test "a missing part is asked for only after the wait" {
