@@ -6,8 +6,15 @@ import ./query { Delivery }
 // A text as the gateway delivers it. `sent` is the network's timestamp.
 pub data Sms { from: Text, sent: Moment, text: Text }
 
-// How an attempt to send a question ended. `pause` is the gateway's Retry-After.
-pub data Attempt { to: Text, question: Size, delivery: Delivery, pause: time.Seconds = 0s }
+// How an attempt to send a question ended. `pause` is the gateway's Retry-After. Older journals
+// have no `text`.
+pub data Attempt {
+  to: Text,
+  question: Size,
+  text: Text? = none,
+  delivery: Delivery,
+  pause: time.Seconds = 0s,
+}
 
 pub type Verdict = confirm(figures: Text) | exclude
 pub data Ruling { station: Text, verdict: Verdict, clerk: Text, made: Moment }

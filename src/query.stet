@@ -53,8 +53,9 @@ pub fn Query.is_due(self, now: Moment) -> Bool {
   @delivery is :waiting and @questions_sent < max_questions and @ask_at <= now
 }
 
-// Notes how an attempt to send ended. The question may have been replaced in the meantime.
-pub fn Query.note_attempt(edit self, id: Size, delivery: Delivery, now: Moment) {
+// Notes how an attempt to send ended. The question may have been replaced in the meantime, and
+// `id` is none if that's already known.
+pub fn Query.note_attempt(edit self, id: Size?, delivery: Delivery, now: Moment) {
   claim @opened == old @opened
 
   if delivery is :sent { @questions_sent += 1 }

@@ -1,4 +1,5 @@
 // The state of the count. It uses no ports: events and the time are passed in.
+import crc
 import ./election { Election }
 import ./events { Attempt, Event, Ruling, Sms }
 import ./query { Query, Timing }
@@ -150,13 +151,13 @@ pub fn Tally.next_question(self, now: Moment) -> Question? {
 
   (at, due) = try oldest
   observer = @election.observers[at]
-  Question {
-    id: due.id,
-    // One ruling can raise a question for each of a station's observers, with the same id.
-    key: "{due.opened.ms()}-{due.id}-{observer.phone.number.trim_prefix("+")}",
-    to: observer.phone.number,
-    text: wording.question(@election.stations[observer.station].code, due.problem),
-  }
+  to = observer.phone.number
+  text = wording.question(@election.stations[observer.station].code, due.problem)
+
+  // One ruling can raise a question for each of a station's observers, with the same id. And under
+  // a corrected roster, the same id can stand for other words.
+  key = "{due.opened.ms()}-{due.id}-{to.trim_prefix("+")}-{crc.crc32(0, text)}"
+  Question { id: due.id, key, to, text }
 }
 
 // How much longer the gateway wants to be left alone. A clock that's set back can't add to it.
@@ -254,8 +255,11 @@ fn Contact.follow_up(edit self, question_id: Size, now: Moment, timing: Timing) 
 fn Tally.note_attempt(edit self, attempt: Attempt, now: Moment) -> Outcome {
   @pause = Pause { began: now, length: attempt.pause }
   observer = @election.find_observer(attempt.to) else return :unknown_phone
+  code = @election.stations[@election.observers[observer].station].code
   if edit @contacts[observer].query is some(open) {
-    open.note_attempt(attempt.question, attempt.delivery, now)
+    // A question that went out under an earlier roster may not be the one that she needs now.
+    is_outdated = attempt.text is some(text) and text != wording.question(code, open.problem)
+    open.note_attempt(if is_outdated { none } else { attempt.question }, attempt.delivery, now)
   }
 
   :applied

@@ -157,6 +157,7 @@ fn ask(home: Folder, channel: Gateway, question: Question) -> Duration {
     :attempt(Attempt {
       to: question.to,
       question: question.id,
+      text: question.text,
       delivery: receipt.delivery,
       pause: receipt.pause,
     }),
