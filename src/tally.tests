@@ -84,6 +84,13 @@ test "thanks need no answer, but other words do" {
   expect tally.next_question(minute(1))?.to == ama
 }
 
+test "thanks with an exclamation mark aren't taken for a bad report" {
+  var tally = empty_tally()
+  deliver(edit tally, 0, ama, good)
+  deliver(edit tally, 1, ama, "Thank you!")
+  expect tally.waiting_question() is none
+}
+
 fn ruling_at(made: Int, verdict: events.Verdict) -> Event {
   :ruling(Ruling { station: "ga01", verdict, clerk: "Efua", made: minute(made) })
 }
