@@ -91,6 +91,25 @@ test "thanks with an exclamation mark aren't taken for a bad report" {
   expect tally.waiting_question() is none
 }
 
+table Mark  | text: Str {
+  space     | " "
+  comma     | ", "
+  stop      | ". "
+  dots      | "..."
+  exclaimed | "! "
+  spaced    | " !!"
+}
+
+test "thanks are ignored however they're punctuated, unless there's anything more" (
+  first: Mark,
+  last: Mark,
+) {
+  more = each("", "120", "?", "no")
+  var tally = empty_tally()
+  deliver(edit tally, 0, ama, "Ok{first.text}thank you{last.text}{more}")
+  expect (tally.waiting_question() is none) == more.is_empty()
+}
+
 fn ruling_at(made: Int, verdict: events.Verdict) -> Event {
   :ruling(Ruling { station: "ga01", verdict, clerk: "Efua", made: minute(made) })
 }
