@@ -32,7 +32,7 @@ Each has the answer that the program gives today.
 - A phone belongs to one observer at one station. A station may have several observers.
 - A candidate's code is up to 8 letters, and a station's up to 12 letters and digits. A figure is at most 999,999,999, and a report has at most 99 parts.
 - Case doesn't matter. Spaces and `, ; : =` separate words, and a last full stop is dropped. `1,200` is questioned.
-- A reply such as "OK" or "Thank you" is ignored.
+- A reply such as "OK" or "Thank you!" is ignored. It can have only the words OK, okay, noted, thanks, thank, you and medaase, and no question mark.
 - An observer's texts are read in the order that they were sent, and in order of arrival if they tie. One that's dated in the future is dated at its arrival, but a clock that was set back can't put it before her earlier ones.
 - A text with the same sender, time and words as an earlier one, all written the same way, is a duplicate.
 - Parts that are sent in order, from the first to the last, with no other text between them, are one report. Duplicates and ignored replies don't come between. Once the last is in, that report is checked by itself, even if one of its parts had completed an older one. If it isn't good, its own mistake is the problem, and an unreadable part can be resent alone.

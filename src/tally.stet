@@ -229,7 +229,7 @@ fn Tally.rule(edit self, ruling: Ruling, now: Moment) -> Outcome {
 }
 
 fn is_courtesy(text: Str) -> Bool {
-  words = report.words_of(text)
+  words = report.words_of(text.replace(".", " ").replace("!", " "))
   not words.is_empty() and words.all(word => courtesies.has(word))
 }
 
