@@ -45,6 +45,10 @@ fn State.call_list(self, now: Moment) -> Text { calls.render(@count, now) }
 
 // Works until it's canceled, or until a file can't be saved.
 pub fn run(home: Folder, channel: Gateway, options: Options) {
+  // A second loop would keep its own pace, and so double the rate.
+  claim ask_questions.calls.size <= 1
+  claim before ask_questions(_, _, gap) { gap == options.text_gap }
+
   (_lock, state) = start_up(home, options.timing) catch e {
     // A cancel also makes file calls fail, which isn't worth reporting.
     if tasks.is_canceled() { return }
