@@ -2,12 +2,28 @@
 
 ## Open questions
 Each has the answer that the program gives today.
+- **Should a ruling settle a good report that the clerk was never shown?** It does. If Kofi's report
+  counts and Ama's has a problem, calls.csv lists only Ama. Confirming her figures then drops his,
+  with no conflict, as it would a report that came in during the call. The alternative is to show the
+  station's other reports in her row, or to list Kofi afterward.
+- **Should a text's date be trusted if it's a little ahead of the worker's clock?** It isn't. So if
+  that clock is two minutes slow, a text that overtook another within those minutes is read as the
+  earlier one, and a correction can be undone unnoticed. The alternative is to trust dates up to, say,
+  an hour ahead. A wrongly dated text could then outrank its corrections for that long.
+- **If a change to the roster makes a clerk's figures invalid, what counts?** Whatever would without
+  that ruling, even a report that the clerk overruled, and only the log says so. The alternative is to
+  keep the station out, and list it for a call.
+- **Is a correction chased if only its unchanged parts arrive?** No. They look like spare copies, so
+  the old figures stand. The alternative is to ask for the rest after every spare copy.
 - **If a report's first part completes an older one, and the rest is wrong, which is the last good
-  report?** The one that it completed, if that passed its checks, though it may mix two attempts.
+  report?** The one that it completed, if that passed its checks, though it may mix two attempts. The
+  alternative is to go back to the report before it.
 - **Does a ruling come between the parts of a report?** Yes. It settles the parts that were already
-  in, so they're asked for again. Rule 8 is about the texts that no ruling has settled.
+  in, so they're asked for again. Rule 8 is about the texts that no ruling has settled. The alternative
+  is to keep an unfinished report's parts.
 - **Can a text that was held up take a good report away?** Yes, if it was sent between the report's
-  parts and keeps them from joining. The result is the same as if it had arrived on time.
+  parts and keeps them from joining. The result is the same as if it had arrived on time, and she's
+  asked for what's missing. The alternative is to let the totals depend on the order of arrival.
 
 ## Rules that must always hold
 1. My station counts once, with one version of its figures, or not at all.
@@ -28,6 +44,7 @@ Each has the answer that the program gives today.
 - An observer can't overturn a clerk. The ruling stands, and the clerks are asked to call again.
 - An observer who has sent nothing isn't chased. The station is shown as silent.
 - A text from a phone that isn't on the roster is logged and kept, but never answered.
+- Only plain files in inbox/ and rulings/ are taken. A folder or a link there is left alone, with no message.
 - A restart reads all the earlier texts and rulings against the roster as it is then. If that changes an observer's question, she's asked the new one.
 - A phone belongs to one observer at one station. A station may have several observers.
 - A candidate's code is up to 8 letters, and a station's up to 12 letters and digits. A figure is at most 999,999,999, and a report has at most 99 parts.
@@ -38,6 +55,7 @@ Each has the answer that the program gives today.
 - Parts that are sent in order, from the first to the last, with no other text between them, are one report. Duplicates and ignored replies don't come between. Once the last is in, that report is checked by itself, even if one of its parts had completed an older one. If it isn't good, its own mistake is the problem, and an unreadable part can be resent alone.
 - Otherwise a part joins those that are held, and replaces any earlier copy. Once all the parts are in and readable they're used up, so a correction needs all of them again. A spare copy of a good report's part raises no question.
 - A missing part is asked for after `--part-wait`, and any other mistake at once. The oldest question goes first, and a failed one waits 30 s.
+- A Retry-After of more than a day is taken as a day.
 - After a restart, the first question waits for the gap or what's left of Retry-After, whichever is longer. A clock that was set back can't make that longer than the gateway asked for.
 - An observer has one open question at a time. The mistake that she was last asked about gets no new text, even if it comes again in parts, and a correction withdraws a question that hasn't gone out.
 - A problem goes to the clerks `--escalate-after` its first bad text arrived, whether or not a question went out. It goes at once if it's undeliverable, or would need a fourth question. It's also listed while a clock that was set back shows a time before that text's arrival.
