@@ -112,8 +112,8 @@ pub fn Tally.apply(edit self, event: Event, now: Moment) -> Outcome {
 }
 
 pub fn Tally.standing_of(self, station: Size) -> Standing {
-  claim if @decision_on(station) is some(:confirm(sheet)) { result == :accepted(sheet) }
-  claim (result is :excluded) == (@decision_on(station) is some(:exclude))
+  claim if @decisions.get(station)?.decision is some(:confirm(sheet)) { result == :accepted(sheet) }
+  claim (result is :excluded) == (@decisions.get(station)?.decision is some(:exclude))
 
   // Without a ruling, a version counts exactly when it's the only one that its observers report.
   claim if not @decisions.has(station) {
@@ -124,7 +124,7 @@ pub fn Tally.standing_of(self, station: Size) -> Standing {
   }
 
   has_texts = @teams[station].any(observer => not @contacts[observer].thread.is_empty())
-  standing.decide(@decision_on(station), @sheets_of(station), has_texts)
+  standing.decide(@decisions.get(station)?.decision, @sheets_of(station), has_texts)
 }
 
 pub fn Tally.standings(self) -> List<Standing> {
@@ -137,7 +137,7 @@ pub fn Tally.standings(self) -> List<Standing> {
 pub fn Tally.has_conflict(self, station: Size) -> Bool {
   claim result == @is_contested(station)
 
-  standing.has_conflict(@decision_on(station), @sheets_of(station))
+  standing.has_conflict(@decisions.get(station)?.decision, @sheets_of(station))
 }
 
 // Returns the question that has been due for longest.
@@ -165,8 +165,6 @@ pub fn Tally.pause_left(self, now: Moment) -> Duration {
   pause = @pause else return 0s
   max(pause.length - max(now - pause.began, 0s), 0s)
 }
-
-fn Tally.decision_on(self, station: Size) -> Decision? { (try @decisions.get(station)).decision }
 
 fn Tally.sheets_of(self, station: Size) -> List<Sheet> {
   claim every sheet: Sheet { result.has(sheet) == @has_report(station, sheet) }
@@ -197,7 +195,7 @@ fn Tally.rule(edit self, ruling: Ruling, now: Moment) -> Outcome {
     return :bad_ruling(e.reason)
   }
 
-  // A ruling that's dated in the future would otherwise outrank every correction to it.
+  // The later ruling stands, unless it's dated in the future and would outrank every correction.
   if @decisions.get(station) is some(current) and ruling.made < current.made <= now {
     return :bad_ruling("A later ruling stands")
   }

@@ -59,7 +59,7 @@ pub spec fn Tally.is_contested(self, station: Size) -> Bool {
   any at, observer in @election.observers {
     observer.station == station
       and @contacts[at].thread.sheet() is some(sheet)
-      and match @decision_on(station) {
+      and match @decisions.get(station)?.decision {
         some(:confirm(confirmed)) => sheet != confirmed
         some(:exclude) => true
         none => @has_other_report(station, sheet)
