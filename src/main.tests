@@ -459,3 +459,79 @@ test "a signal while it's starting isn't an error" {
     expect process.stderr() == ""
   })
 }
+
+const posted = "ADO 120 BOA 98 REJ 3 TOTAL 221"
+const swapped = "ADO 98 BOA 120 REJ 3 TOTAL 221"
+const wrong_sum = "ADO 120 BOA 98 REJ 3 TOTAL 222"
+
+const kofi_and_ama = "phone,name,station\n{kofi},Kofi,GA01\n{ama},Ama,GA01\n"
+
+fn set_register(voters: Int) {
+  write_file("vote/stations.csv", "station,region,registered\nGA01,Greater Accra,{voters}\n")
+}
+
+// An election with just GA01, which has 500 voters.
+fn with_one_station(scene: fn()) {
+  with_election(() => {
+    set_register(500)
+    write_file("vote/observers.csv", kofi_and_ama)
+    scene()
+  })
+}
+
+// Starts a worker whose problems are overdue at once, and waits until it has published.
+fn start_eager_worker() -> HostProcess {
+  process = start_command("run vote --snapshot-every 1s --escalate-after 1ms")
+  wait(7s)
+  process
+}
+
+// These two wait until the worker has published what came of it.
+fn send(from: Str, figures: Str) {
+  drop_text("text", from, "GA01 {figures}")
+  wait(7s)
+}
+
+fn confirm(figures: Str) {
+  expect run_command("confirm vote GA01 \"{figures}\" --clerk Efua").exit_code == 0
+  wait(7s)
+}
+
+// Each row of the clerks' list, as its observer and the cells from its reason on.
+fn call_rows() -> List<List<Text>> {
+  listed = read_file("vote/calls.csv") else panic("the worker has started")
+  csv.rows(listed, ',')[1..].map(row => [row[2]] + row[4..])
+}
+
+test "a clerk sees the good report that her ruling will overrule" {
+  with_one_station(() => {
+    process = start_eager_worker()
+    send(kofi, posted)
+    send(ama, wrong_sum)
+    expect national() == "120 98 3 221"
+    expect read_file("vote/calls.csv")?.lines().first()
+      == "station,region,observer,phone,reason,problem,last_good_report,other_reports"
+
+    mistake = "The votes and REJ add up to 221, but TOTAL is 222"
+    expect call_rows() == [["Ama", "unanswered", mistake, "", "Kofi: {posted}"]]
+
+    confirm(swapped)
+    expect national() == "98 120 3 221" and call_rows().is_empty()
+    stop(process)
+  })
+}
+
+test "each row of a conflict has the other observers' reports, in the roster's order" {
+  with_one_station(() => {
+    write_file("vote/observers.csv", "{kofi_and_ama}{yaw},Yaw,GA01\n")
+    process = start_eager_worker()
+    send(ama, swapped)
+    send(kofi, posted)
+    expect call_rows() == [
+      ["Kofi", "conflict", "", posted, "Ama: {swapped}"],
+      ["Ama", "conflict", "", swapped, "Kofi: {posted}"],
+      ["Yaw", "conflict", "", "", "Kofi: {posted}; Ama: {swapped}"],
+    ]
+    stop(process)
+  })
+}
