@@ -48,6 +48,8 @@ fn joined(top: Figures, bottom: Figures) -> Version {
   Version { ado: top.ado, boa: top.boa, rejected: bottom.rejected, total: bottom.total }
 }
 
+fn Version.text(self) -> Text { "ADO {@ado} BOA {@boa} REJ {@rejected} TOTAL {@total}" }
+
 fn Version.mistake_at(self, place: Place) -> Text? {
   sum = @ado + @boa + @rejected
   if sum != @total {
@@ -220,11 +222,7 @@ fn Model.call(self, person: Person, now: Moment) -> Map<Text, Text>? {
   row["observer"] = person.name
   row["phone"] = person.dialed
   row["problem"] = page.trouble?.mistake else ""
-  row["last_good_report"] = match page.report {
-    some(last) => "ADO {last.ado} BOA {last.boa} REJ {last.rejected} TOTAL {last.total}"
-    none => ""
-  }
-
+  row["last_good_report"] = page.report?.text() else ""
   row
 }
 
@@ -368,5 +366,17 @@ test "the totals and the calls match the model after every step" (steps: List<St
   for step in steps {
     evening.play(step)
     evening.compare()
+  }
+}
+
+test "any row shows the clerk each good report that her ruling would settle" (steps: List<Step>) {
+  var evening = Evening { count: empty_tally() }
+  for step in steps {
+    evening.play(step)
+    for row in by_heading(calls.render(evening.count, evening.now + 30m)) {
+      place = Place.all.first_where(known => known.code == row["station"]) else panic("no station")
+      shown = row.values().join(",")
+      for version in evening.model.versions(place) { expect shown.contains(version.text()) }
+    }
   }
 }
