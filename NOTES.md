@@ -2,10 +2,6 @@
 
 ## Open questions
 Each has the answer that the program gives today.
-- **Should a ruling settle a good report that the clerk was never shown?** It does. If Kofi's report
-  counts and Ama's has a problem, calls.csv lists only Ama. Confirming her figures then drops his,
-  with no conflict, as it would a report that came in during the call. The alternative is to show the
-  station's other reports in her row, or to list Kofi afterward.
 - **Should a text's date be trusted if it's a little ahead of the worker's clock?** It isn't. So if
   that clock is two minutes slow, a text that overtook another within those minutes is read as the
   earlier one, and a correction can be undone unnoticed. The alternative is to trust dates up to, say,
@@ -36,6 +32,7 @@ Each has the answer that the program gives today.
 7. A crash loses no text and no ruling, and applies none twice.
 8. If my latest texts are all the parts of a good report, in order, then exactly those figures are my
    report and I have no open problem, whatever I sent before and in whatever order they arrived.
+9. A row in calls.csv shows every good report that stands at its station.
 
 ## Other rules
 - A station stays in the totals while a correction to it is chased. A good report stands until its sender replaces it with another good one, or a clerk rules.

@@ -2,6 +2,7 @@
 import csv
 import ./query { Query }
 import ./report
+import ./sheet { Sheet }
 import ./tally { Tally }
 import ./wording
 
@@ -9,10 +10,17 @@ type Reason = conflict | unanswered | not_texted | undeliverable
 
 data Call { observer: Size, reason: Reason }
 
+data GoodReport { sender: Size, sheet: Sheet }
+
+const headings: List<Text> = [
+  "station", "region", "observer", "phone", "reason", "problem", "last_good_report",
+  "other_reports",
+]
+
 // Returns a CSV file with a row for each call. Those about one station are next to each other.
 pub fn render(count: Tally, now: Moment) -> Text {
   var out = csv.Writer.for_people(',', line_ending: :lf)
-  out.write_row(["station", "region", "observer", "phone", "reason", "problem", "last_good_report"])
+  out.write_row(headings)
   for call in list(count, now) {
     contact = count.contacts[call.observer]
     observer = count.election.observers[call.observer]
@@ -25,10 +33,32 @@ pub fn render(count: Tally, now: Moment) -> Text {
       call.reason.name,
       contact.query.map(open => wording.describe(open.problem)) else "",
       contact.thread.sheet().map(sheet => report.text_of(sheet, count.election.candidates)) else "",
+      other_reports(count, call.observer).map(other => signed_text(count, other)).join("; "),
     ])
   }
 
   out.take_text()
+}
+
+// A ruling settles every report at the station, so the clerk has to see them all.
+fn other_reports(count: Tally, observer: Size) -> List<GoodReport> {
+  claim every at, other in count.election.observers {
+    every sheet: Sheet {
+      result.has(GoodReport { sender: at, sheet })
+        == (at != observer
+          and other.station == count.election.observers[observer].station
+          and count.contacts[at].thread.sheet() == sheet)
+    }
+  }
+
+  count.teams[count.election.observers[observer].station]
+    .filter(sender => sender != observer)
+    .filter_map(sender => GoodReport { sender, sheet: try count.contacts[sender].thread.sheet() })
+}
+
+fn signed_text(count: Tally, good: GoodReport) -> Text {
+  name = count.election.observers[good.sender].name
+  "{name}: {report.text_of(good.sheet, count.election.candidates)}"
 }
 
 fn list(count: Tally, now: Moment) -> List<Call> {

@@ -223,6 +223,14 @@ fn Model.call(self, person: Person, now: Moment) -> Map<Text, Text>? {
   row["phone"] = person.dialed
   row["problem"] = page.trouble?.mistake else ""
   row["last_good_report"] = page.report?.text() else ""
+  var others = List<Text>()
+  for other in place.team() {
+    if other != person and @pages.get(other)?.report is some(version) {
+      others.push("{other.name}: {version.text()}")
+    }
+  }
+
+  row["other_reports"] = others.join("; ")
   row
 }
 
