@@ -47,8 +47,8 @@ fn stop(process: HostProcess) {
   expect process.wait_for_exit(1m) == 0
 }
 
-fn drop_text(file: Str, from: Str, text: Str) {
-  sent = Moment.from_ms(scenarios.checkpoint().at)
+fn drop_text(file: Str, from: Str, text: Str, ahead: Duration = 0s) {
+  sent = Moment.from_ms(scenarios.checkpoint().at) + ahead
   write_file("vote/inbox/{file}", json.encode(Sms { from, sent, text }))
 }
 
@@ -534,4 +534,32 @@ test "each row of a conflict has the other observers' reports, in the roster's o
     ]
     stop(process)
   })
+}
+
+// Kofi's texts arrive two seconds apart, each dated that far ahead. The swapped figures have to
+// count, before a restart and after it.
+fn expect_swapped_counts(texts: [(Str, Duration)]) {
+  with_one_station(() => {
+    process = start_eager_worker()
+    for (figures, ahead) in texts {
+      drop_text("text", kofi, "GA01 {figures}", ahead)
+      wait(2s)
+    }
+
+    stop(process)
+    expect national() == "98 120 3 221" and call_rows().is_empty()
+
+    // By now, every date has passed.
+    wait(2h)
+    stop(start_eager_worker())
+    expect national() == "98 120 3 221" and call_rows().is_empty()
+  })
+}
+
+test "a slow clock doesn't let a held-up report undo its correction" {
+  expect_swapped_counts([(swapped, 110s), (posted, 50s)])
+}
+
+test "a report that's dated an hour ahead is still replaced by its correction" {
+  expect_swapped_counts([(posted, 1h), (swapped, 0s)])
 }
