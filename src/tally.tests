@@ -57,6 +57,21 @@ test "texts that arrive in order are read in order, whatever the clock shows" (
   }
 }
 
+// Each text has a second of its own, which is also ADO's votes. It arrives that many minutes after
+// the earliest that it can, which is when it's 10 minutes ahead of the clock.
+test "texts that are at most 10 minutes ahead are read by their dates, however they arrive" (
+  delays: Map<u8, u8>,
+) {
+  var tally = empty_tally(), latest = 0
+  for second, delay in delays {
+    sent = Moment.from_seconds(second)
+    text = "GA01 ADO {second} BOA 0 REJ 0 TOTAL {second}"
+    _ = tally.apply(:text(Sms { from: ama, sent, text }), sent - 10m + 1m * delay)
+    latest = max(latest, Int(second))
+    expect tally.counted() == latest
+  }
+}
+
 test "questions go oldest first, and a correction withdraws one" {
   var tally = empty_tally()
   deliver(edit tally, 0, kofi, wrong_sum)

@@ -81,6 +81,7 @@ spec fn Tally.has_other_report(self, station: Int, sheet: Sheet) -> Bool {
 }
 
 // A text goes to its sender's thread, read as a report on her station, and changes nothing else.
+// Its own date decides its place there, unless that's more than 10 minutes ahead.
 spec fn Tally.has_heard(self, before: Tally, sms: Sms, now: Moment) -> Bool {
   identical(@decisions, before.decisions)
     and before.contacts.size == @contacts.size
@@ -88,7 +89,13 @@ spec fn Tally.has_heard(self, before: Tally, sms: Sms, now: Moment) -> Bool {
       if Phone.read(sms.from) == observer.phone and not is_courtesy(sms.text) {
         code = @election.stations[observer.station].code
         reading = report.read_text(sms.text, code, @election.labels())
-        sent = before.contacts[at].thread.date_for(sms.sent, now)
+        is_trusted = sms.sent <= now + 10m
+        sent = if is_trusted {
+          sms.sent
+        } else {
+          before.contacts[at].thread.date_for(sms.sent, now)
+        }
+
         text = Dated { sent, received: now, reading }
         @contacts[at].thread.texts() == thread.with_text(before.contacts[at].thread.texts(), text)
       } else {
