@@ -2,10 +2,6 @@
 
 ## Open questions
 Each has the answer that the program gives today.
-- **Should a text's date be trusted if it's a little ahead of the worker's clock?** It isn't. So if
-  that clock is two minutes slow, a text that overtook another within those minutes is read as the
-  earlier one, and a correction can be undone unnoticed. The alternative is to trust dates up to, say,
-  an hour ahead. A wrongly dated text could then outrank its corrections for that long.
 - **If a change to the roster makes a clerk's figures invalid, what counts?** Whatever would without
   that ruling, even a report that the clerk overruled, and only the log says so. The alternative is to
   keep the station out, and list it for a call.
@@ -33,6 +29,8 @@ Each has the answer that the program gives today.
 8. If my latest texts are all the parts of a good report, in order, then exactly those figures are my
    report and I have no open problem, whatever I sent before and in whatever order they arrived.
 9. A row in calls.csv shows every good report that stands at its station.
+10. If my texts all have different dates, none more than 10 minutes ahead, they're read in the order
+    of those dates, however they arrive.
 
 ## Other rules
 - A station stays in the totals while a correction to it is chased. A good report stands until its sender replaces it with another good one, or a clerk rules.
@@ -47,7 +45,7 @@ Each has the answer that the program gives today.
 - A candidate's code is up to 8 letters, and a station's up to 12 letters and digits. A figure is at most 999,999,999, and a report has at most 99 parts.
 - Case doesn't matter. Spaces and `, ; : =` separate words, and a last full stop is dropped. `1,200` is questioned.
 - A reply such as "OK" or "Thank you!" is ignored. It can have only the words OK, okay, noted, thanks, thank, you and medaase, and no question mark.
-- An observer's texts are read in the order that they were sent, and in order of arrival if they tie. One that's dated in the future is dated at its arrival, but a clock that was set back can't put it before her earlier ones.
+- An observer's texts are read in the order of their dates, and in order of arrival if they tie. That's also what makes them her latest in rule 8. One that's dated more than 10 minutes ahead of the worker's clock is dated at its arrival, but isn't moved back past a text of hers that's already in and is dated no later. A restart doesn't change a text's date.
 - A text with the same sender, time and words as an earlier one, all written the same way, is a duplicate.
 - Parts that are sent in order, from the first to the last, with no other text between them, are one report. Duplicates and ignored replies don't come between. Once the last is in, that report is checked by itself, even if one of its parts had completed an older one. If it isn't good, its own mistake is the problem, and an unreadable part can be resent alone.
 - Otherwise a part joins those that are held, and replaces any earlier copy. Once all the parts are in and readable they're used up, so a correction needs all of them again. A spare copy of a good report's part raises no question.

@@ -45,6 +45,17 @@ test "a text dated in the future can still be corrected" {
   expect tally.counted() == 20
 }
 
+test "a wrong date outranks a correction only if it's at most 10 minutes ahead" {
+  (ahead, votes) = each((10m, 10), (10m + 1us, 20))
+  var tally = empty_tally()
+  _ = tally.apply(:text(Sms { from: ama, sent: minute(0) + ahead, text: good }), minute(0))
+  deliver(edit tally, 1, ama, swapped)
+  expect tally.counted() == votes
+
+  deliver(edit tally, 11, ama, swapped)
+  expect tally.counted() == 20
+}
+
 // Each text is the minute that the worker's clock shows as it arrives, and ADO's votes.
 test "texts that arrive in order are read in order, whatever the clock shows" (
   texts: List<(i8, u8)>,

@@ -5,6 +5,9 @@ import ./sheet { Count, Sheet }
 
 part thread_rules
 
+// How slow the worker's clock may be without changing the order of anyone's texts.
+const max_clock_lag = 10m
+
 // What a station's report is checked against.
 pub data Form { candidates: [Text], registered: Count }
 
@@ -46,15 +49,18 @@ pub fn Thread.sheet(self) -> Sheet? { (try @history.last()).draft.sheet }
 // What's wrong with the texts that were sent since then.
 pub fn Thread.problem(self) -> Problem? { (try @history.last()).draft.problem }
 
-// The date that a new text is read under. One that's dated in the future is dated at its arrival,
-// or it would outrank every correction to it.
+// The date that a new text is read under. One that's dated far in the future is dated at its
+// arrival, or it would outrank every correction to it.
 pub fn Thread.date_for(self, sent: Moment, now: Moment) -> Moment {
-  claim if sent <= now { result == sent }
-  claim result <= now or any step in @history { result <= step.text.sent }
+  claim if sent <= now + 10m { result == sent }
+  claim if sent > now + 10m {
+    result <= now or any step in @history { result <= step.text.sent }
+  }
 
   // Even if the clock has been set back, it doesn't go before a text that's dated no later.
   claim every step in @history { (step.text.sent <= result) == (step.text.sent <= sent) }
 
+  if sent <= now + max_clock_lag { return sent }
   latest = @history.last()?.text.sent else now
   min(sent, max(now, latest))
 }
