@@ -462,6 +462,7 @@ test "a signal while it's starting isn't an error" {
 
 const posted = "ADO 120 BOA 98 REJ 3 TOTAL 221"
 const swapped = "ADO 98 BOA 120 REJ 3 TOTAL 221"
+const larger = "ADO 220 BOA 98 REJ 3 TOTAL 321"
 const wrong_sum = "ADO 120 BOA 98 REJ 3 TOTAL 222"
 
 const kofi_and_ama = "phone,name,station\n{kofi},Kofi,GA01\n{ama},Ama,GA01\n"
@@ -562,4 +563,54 @@ test "a slow clock doesn't let a held-up report undo its correction" {
 
 test "a report that's dated an hour ahead is still replaced by its correction" {
   expect_swapped_counts([(posted, 1h), (swapped, 0s)])
+}
+
+fn restart_with_register(process: HostProcess, voters: Int) -> HostProcess {
+  stop(process)
+  set_register(voters)
+  start_eager_worker()
+}
+
+fn expect_disputed(voters: Int) {
+  totals = csv.rows(read_file("vote/totals.csv") else panic("the worker has started"), ',')
+  cells = ["disputed", "voters_missing"].map(heading => totals[1].get(try totals[0].find(heading)))
+  expect cells == ["1", "{voters}"] and national() == "0 0 0 0"
+}
+
+const over_register = "The ruling fails: TOTAL is 321, but only 300 voters are registered"
+
+test "an overruled report doesn't come back when the clerk's figures stop passing" {
+  with_one_station(() => {
+    first = start_eager_worker()
+    send(kofi, posted)
+    confirm(larger)
+    second = restart_with_register(first, 300)
+    expect_disputed(300)
+    expect call_rows()
+      == [["Kofi", "conflict", over_register, "", ""], ["Ama", "conflict", over_register, "", ""]]
+
+    send(ama, swapped)
+    expect_disputed(300)
+    expect call_rows() == [
+      ["Kofi", "conflict", over_register, "", "Ama: {swapped}"],
+      ["Ama", "conflict", over_register, swapped, ""],
+    ]
+
+    confirm(swapped)
+    expect national() == "98 120 3 221" and call_rows().is_empty()
+    stop(second)
+  })
+}
+
+test "a ruling that stops passing doesn't revive an earlier one, and counts once it passes again" {
+  with_one_station(() => {
+    first = start_eager_worker()
+    confirm(posted)
+    confirm(larger)
+    second = restart_with_register(first, 300)
+    expect_disputed(300)
+    third = restart_with_register(second, 500)
+    expect national() == "220 98 3 321" and call_rows().is_empty()
+    stop(third)
+  })
 }
