@@ -103,6 +103,21 @@ pub fn Tally.apply(edit self, event: Event, now: Moment) -> Outcome {
   claim if event is :attempt(_) { @counts_the_same_as(old self) }
   claim @keeps_deadlines(old self, now)
 
+  // Whatever its figures are, a ruling on a known station is in force unless a later one stands.
+  // Then those figures count there, or nothing does.
+  claim if is_new
+      and event is :ruling(ruling)
+      and @election.find_station(ruling.station) is some(station)
+      and not ((old @decisions).get(station) is some(later) and ruling.made < later.made <= now) {
+    @decisions.get(station)?.made == ruling.made
+      and if @standing_of(station) is :accepted(sheet) {
+        ruling.verdict is :confirm(typed)
+          and report.read_figures(report.words_of(typed), @election.labels()) is :figures(found)
+          and report.assemble(found, @election.candidates, @election.stations[station].registered)
+            == sheet
+      }
+  }
+
   if event is :text(_) | :ruling(_) and not @seen.add(event) { return :duplicate }
   match event {
     :text(sms) => @receive(sms, now)
@@ -114,6 +129,11 @@ pub fn Tally.apply(edit self, event: Event, now: Moment) -> Outcome {
 pub fn Tally.standing_of(self, station: Size) -> Standing {
   claim if @decisions.get(station)?.decision is some(:confirm(sheet)) { result == :accepted(sheet) }
   claim (result is :excluded) == (@decisions.get(station)?.decision is some(:exclude))
+
+  // No observer's report counts once a clerk has ruled.
+  claim if @decisions.get(station) is some(ruled) and result is :accepted(sheet) {
+    ruled.decision == :confirm(sheet)
+  }
 
   // Without a ruling, a version counts exactly when it's the only one that its observers report.
   claim if not @decisions.has(station) {
