@@ -2,9 +2,6 @@
 
 ## Open questions
 Each has the answer that the program gives today.
-- **If a change to the roster makes a clerk's figures invalid, what counts?** Whatever would without
-  that ruling, even a report that the clerk overruled, and only the log says so. The alternative is to
-  keep the station out, and list it for a call.
 - **Is a correction chased if only its unchanged parts arrive?** No. They look like spare copies, so
   the old figures stand. The alternative is to ask for the rest after every spare copy.
 - **If a report's first part completes an older one, and the rest is wrong, which is the last good
@@ -31,6 +28,8 @@ Each has the answer that the program gives today.
 9. A row in calls.csv shows every good report that stands at its station.
 10. If my texts all have different dates, none more than 10 minutes ahead, they're read in the order
     of those dates, however they arrive.
+11. Once a clerk has ruled on a station, the figures of the ruling in force count there, or nothing
+    does.
 
 ## Other rules
 - A station stays in the totals while a correction to it is chased. A good report stands until its sender replaces it with another good one, or a clerk rules.
@@ -54,7 +53,8 @@ Each has the answer that the program gives today.
 - After a restart, the first question waits for the gap or what's left of Retry-After, whichever is longer. A clock that was set back can't make that longer than the gateway asked for.
 - An observer has one open question at a time. The mistake that she was last asked about gets no new text, even if it comes again in parts, and a correction withdraws a question that hasn't gone out.
 - A problem goes to the clerks `--escalate-after` its first bad text arrived, whether or not a question went out. It goes at once if it's undeliverable, or would need a fourth question. It's also listed while a clock that was set back shows a time before that text's arrival.
-- A conflict lists all of the station's observers for a call, and ends when they agree or a clerk rules.
+- A conflict between reports lists all of the station's observers for a call, and ends when they agree or a clerk rules.
 - A ruling replaces any earlier one, and settles every text about its station that the worker had taken in when it was made.
 - A ruling that's older than the one in force is logged and ignored. But any ruling replaces one that's dated in the future.
+- A ruling whose figures fail the checks is logged, but it replaces earlier ones and settles texts as any other does. One on an unknown station is logged and ignored.
 - Coverage is rounded down, so 100.0% means every station.

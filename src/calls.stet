@@ -31,13 +31,23 @@ pub fn render(count: Tally, now: Moment) -> Text {
       observer.name,
       observer.phone.for_dialing(),
       call.reason.name,
-      contact.query.map(open => wording.describe(open.problem)) else "",
+      problems(count, call.observer).join("; "),
       contact.thread.sheet().map(sheet => report.text_of(sheet, count.election.candidates)) else "",
       other_reports(count, call.observer).map(other => signed_text(count, other)).join("; "),
     ])
   }
 
   out.take_text()
+}
+
+fn problems(count: Tally, observer: Size) -> List<Text> {
+  var found = List<Text>()
+  if count.ruling_mistake(count.election.observers[observer].station) is some(mistake) {
+    found.push("The ruling fails: {wording.describe(mistake)}")
+  }
+
+  if count.contacts[observer].query is some(open) { found.push(wording.describe(open.problem)) }
+  found
 }
 
 // A ruling settles every report at the station, so the clerk has to see them all.

@@ -589,6 +589,8 @@ test "an overruled report doesn't come back when the clerk's figures stop passin
     expect call_rows()
       == [["Kofi", "conflict", over_register, "", ""], ["Ama", "conflict", over_register, "", ""]]
 
+    expect second.stderr().contains("a ruling on GA01 by Efua fails")
+
     send(ama, swapped)
     expect_disputed(300)
     expect call_rows() == [

@@ -135,6 +135,7 @@ fn Page.complain(edit self, mistake: Str, now: Moment, wait: Duration) {
 }
 
 // `pages` has the observers who have sent something since their station's last ruling.
+// `confirmed` has the figures of that ruling, whether or not they pass.
 type Model {
   pages: Map<Person, Page> = Map(),
   confirmed: Map<Place, Version> = Map(),
@@ -142,7 +143,6 @@ type Model {
 }
 
 fn Model.rule(edit self, place: Place, version: Version?) {
-  if version is some(given) and given.mistake_at(place) is not none { return }
   @ruled.add(place)
   @confirmed.swap_remove(place)
   if version is some(given) { @confirmed[place] = given }
@@ -171,7 +171,12 @@ fn Model.versions(self, place: Place) -> List<Version> {
   place.team().filter_map(person => copy @pages.get(person)?.report)
 }
 
+fn Model.ruling_mistake(self, place: Place) -> Text? {
+  (try @confirmed.get(place)).mistake_at(place)
+}
+
 fn Model.counted(self, place: Place) -> Version? {
+  if @ruling_mistake(place) is not none { return none }
   if @ruled.has(place) { return @confirmed.get(place) }
   versions = @versions(place)
   if Set.of(versions).size == 1 { versions[0] } else { none }
@@ -181,6 +186,7 @@ type Status = accepted | incomplete | disputed | excluded | silent
 
 fn Model.status(self, place: Place) -> Status {
   if @counted(place) is not none { return :accepted }
+  if @ruling_mistake(place) is not none { return :disputed }
   if @ruled.has(place) { return :excluded }
   if not @versions(place).is_empty() { return :disputed }
   if place.team().any(person => @pages.has(person)) { :incomplete } else { :silent }
@@ -214,14 +220,20 @@ fn Model.row(self, region: Str, now: Moment) -> Map<Text, Text> {
 fn Model.call(self, person: Person, now: Moment) -> Map<Text, Text>? {
   place = try person.post
   page = copy @pages.get(person) else Page {}
-  is_conflict = @versions(place).any(version => @counted(place) != version)
+  is_conflict = @ruling_mistake(place) is not none
+    or @versions(place).any(version => @counted(place) != version)
   var row = Map<Text, Text>()
   row["reason"] = if is_conflict { "conflict" } else { try (try page.trouble).reason(now) }
   row["station"] = place.code
   row["region"] = place.region
   row["observer"] = person.name
   row["phone"] = person.dialed
-  row["problem"] = page.trouble?.mistake else ""
+  row["problem"] = match (@ruling_mistake(place), page.trouble) {
+    (some(mistake), some(own)) => "The ruling fails: {mistake}; {own.mistake}"
+    (some(mistake), none) => "The ruling fails: {mistake}"
+    (none, _) => page.trouble?.mistake else ""
+  }
+
   row["last_good_report"] = page.report?.text() else ""
   var others = List<Text>()
   for other in place.team() {

@@ -1,8 +1,10 @@
 // Decides which version of a station's result counts, if any.
+import ./report { Problem }
 import ./sheet { Sheet }
 
-// A clerk's decision, after a telephone call.
-pub type Decision = confirm(Sheet) | exclude
+// A clerk's decision, after a telephone call. It's `failing` if her figures don't pass the checks,
+// as may happen when the roster is corrected.
+pub type Decision = confirm(Sheet) | failing(Problem) | exclude
 
 // `incomplete` means that there have been texts, but no good report.
 pub type Standing = accepted(Sheet) | incomplete | disputed | excluded | silent
@@ -10,6 +12,7 @@ pub type Standing = accepted(Sheet) | incomplete | disputed | excluded | silent
 // `sheets` has the latest good report from each of the station's observers who has sent one.
 pub fn decide(decision: Decision?, sheets: [Sheet], has_texts: Bool) -> Standing {
   claim if decision is some(:confirm(sheet)) { result == :accepted(sheet) }
+  claim if decision is some(:failing(_)) { result is :disputed }
   claim if decision is some(:exclude) { result is :excluded }
   claim if decision is none {
     (result is :accepted(_)) == (sheets.size > 0 and every sheet in sheets { sheet == sheets[0] })
@@ -21,12 +24,14 @@ pub fn decide(decision: Decision?, sheets: [Sheet], has_texts: Bool) -> Standing
   }
 
   if decision is some(:confirm(sheet)) { return :accepted(sheet) }
+  if decision is some(:failing(_)) { return :disputed }
   if decision is some(:exclude) { return :excluded }
   first = sheets.first() else return if has_texts { :incomplete } else { :silent }
   if has_conflict(none, sheets) { :disputed } else { :accepted(first) }
 }
 
-// Whether a report contradicts the clerk's decision or, if there's none, another report.
+// Whether the clerk's decision fails, or a report contradicts it or, if there's none, another
+// report.
 pub fn has_conflict(decision: Decision?, sheets: [Sheet]) -> Bool {
   // No disagreement between observers is overlooked, even after a clerk's decision.
   claim every one in sheets {
@@ -38,6 +43,7 @@ pub fn has_conflict(decision: Decision?, sheets: [Sheet]) -> Bool {
   match decision {
     none => sheets.any(sheet => sheet != sheets[0])
     some(:confirm(confirmed)) => sheets.any(sheet => sheet != confirmed)
+    some(:failing(_)) => true
     some(:exclude) => not sheets.is_empty()
   }
 }

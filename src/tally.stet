@@ -3,7 +3,7 @@ import crc
 import ./election { Election }
 import ./events { Attempt, Event, Ruling, Sms }
 import ./query { Query, Timing }
-import ./report
+import ./report { Problem }
 import ./rulings
 import ./sheet { Sheet }
 import ./standing { Decision, Standing }
@@ -62,7 +62,13 @@ data Ruled { decision: Decision, made: Moment }
 
 data Pause { began: Moment, length: Duration }
 
-pub type Outcome = applied | duplicate | unknown_phone | bad_ruling(reason: Text)
+// A bad ruling is ignored, but a failing one is in force.
+pub type Outcome =
+  | applied
+  | duplicate
+  | unknown_phone
+  | bad_ruling(reason: Text)
+  | failing_ruling(Problem)
 
 // `key` is the same each time that this question is tried, even after a restart.
 pub data Question { id: Size, key: Text, to: Text, text: Text }
@@ -110,11 +116,8 @@ pub fn Tally.apply(edit self, event: Event, now: Moment) -> Outcome {
       and @election.find_station(ruling.station) is some(station)
       and not ((old @decisions).get(station) is some(later) and ruling.made < later.made <= now) {
     @decisions.get(station)?.made == ruling.made
-      and if @standing_of(station) is :accepted(sheet) {
-        ruling.verdict is :confirm(typed)
-          and report.read_figures(report.words_of(typed), @election.labels()) is :figures(found)
-          and report.assemble(found, @election.candidates, @election.stations[station].registered)
-            == sheet
+      and if @standing_of(station) returns found and found is :accepted(sheet) {
+        rulings.confirms(ruling, sheet, @election, station)
       }
   }
 
@@ -129,6 +132,7 @@ pub fn Tally.apply(edit self, event: Event, now: Moment) -> Outcome {
 pub fn Tally.standing_of(self, station: Size) -> Standing {
   claim if @decisions.get(station)?.decision is some(:confirm(sheet)) { result == :accepted(sheet) }
   claim (result is :excluded) == (@decisions.get(station)?.decision is some(:exclude))
+  claim if @decisions.get(station)?.decision is some(:failing(_)) { result is :disputed }
 
   // No observer's report counts once a clerk has ruled.
   claim if @decisions.get(station) is some(ruled) and result is :accepted(sheet) {
@@ -158,6 +162,11 @@ pub fn Tally.has_conflict(self, station: Size) -> Bool {
   claim result == @is_contested(station)
 
   standing.has_conflict(@decisions.get(station)?.decision, @sheets_of(station))
+}
+
+// What's wrong with the figures of the station's ruling, if anything.
+pub fn Tally.ruling_mistake(self, station: Size) -> Problem? {
+  if @decisions.get(station)?.decision is some(:failing(mistake)) { mistake } else { none }
 }
 
 // Returns the question that has been due for longest.
@@ -243,7 +252,7 @@ fn Tally.rule(edit self, ruling: Ruling, now: Moment) -> Outcome {
     @contacts[observer].follow_up(@seen.size, now, @timing)
   }
 
-  :applied
+  if decision is :failing(mistake) { :failing_ruling(mistake) } else { :applied }
 }
 
 fn is_courtesy(text: Str) -> Bool {

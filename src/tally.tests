@@ -1,3 +1,4 @@
+import csv
 import random
 import ./calls
 import ./sample { ama, deliver, empty_tally, esi, kofi, minute }
@@ -193,11 +194,50 @@ test "a ruling that's dated in the future can still be replaced" {
   expect tally.standing_of(0) is :excluded
 }
 
-test "a ruling that doesn't add up changes nothing" {
+test "a ruling whose figures fail, for any cause, keeps its station out and its observers listed" {
+  (figures, mistake) = each(
+    ("ADO 99 BOA 20 REJ 1 TOTAL 31", "The votes and REJ add up to 120, but TOTAL is 31"),
+    ("ADO 501 BOA 0 REJ 0 TOTAL 501", "TOTAL is 501, but only 500 voters are registered"),
+    ("ADO 30 REJ 1 TOTAL 31", "No figure for BOA"),
+    ("ADO 10 BOA 20 OWU 0 REJ 1 TOTAL 31", "'OWU' is not a label on the form"),
+    ("ADO 10 ADO 10 BOA 20 REJ 1 TOTAL 31", "ADO is given more than once"),
+  )
+
   var tally = empty_tally()
   deliver(edit tally, 0, ama, good)
-  wrong = ruling_at(1, :confirm("ADO 99 BOA 20 REJ 1 TOTAL 31"))
-  expect tally.apply(wrong, minute(1)) is :bad_ruling(_) and tally.counted() == 10
+  deliver(edit tally, 0, kofi, wrong_sum)
+  expect tally.apply(ruling_at(1, :confirm(figures)), minute(1)) is :failing_ruling(_)
+  expect tally.standing_of(0) is :disputed and tally.waiting_question() is none
+
+  deliver(edit tally, 2, kofi, "hello")
+  expect tally.standing_of(0) is :disputed and tally.waiting_question() is not none
+  expect csv.rows(calls.render(tally, minute(2)), ',')[1..].map(row => copy row[4..]) == [
+    ["conflict", "The ruling fails: {mistake}", "", ""],
+    ["conflict", "The ruling fails: {mistake}; The text began with 'HELLO'", "", ""],
+  ]
+}
+
+test "a failing ruling and a good one are ranked by when they were made" {
+  failing = events.Verdict.confirm("ADO 99 BOA 20 REJ 1 TOTAL 31")
+  (earlier, later) = each((failing, confirmed), (confirmed, failing))
+  var arrivals: List<Event> = [ruling_at(1, earlier), ruling_at(2, later)], tally = empty_tally()
+  if each(false, true) { arrivals.reverse() }
+  for event in arrivals { _ = tally.apply(event, minute(2)) }
+  expect if later == failing { tally.standing_of(0) is :disputed } else { tally.counted() == 10 }
+  expect tally.has_conflict(0) == (later == failing)
+}
+
+test "a ruling on an unknown station changes nothing" {
+  var tally = empty_tally()
+  deliver(edit tally, 0, ama, good)
+  stray = Ruling {
+    station: "XX01",
+    verdict: each(confirmed, :exclude),
+    clerk: "Efua",
+    made: minute(1),
+  }
+
+  expect tally.apply(:ruling(stray), minute(1)) is :bad_ruling(_) and tally.counted() == 10
 }
 
 const top = "1/2 ADO 120"

@@ -54,16 +54,17 @@ pub proof fn counted_is_as_typed(count: Tally, station: Size, sheet: Sheet, figu
   }
 }
 
-// Whether one of its observers' reports differs from the ruling or, with none, from another's.
+// Whether its ruling fails, or one of its observers' reports differs from the ruling or, with none,
+// from another's.
 pub spec fn Tally.is_contested(self, station: Size) -> Bool {
-  any at, observer in @election.observers {
-    observer.station == station
-      and @contacts[at].thread.sheet() is some(sheet)
-      and match @decisions.get(station)?.decision {
-        some(:confirm(confirmed)) => sheet != confirmed
-        some(:exclude) => true
-        none => @has_other_report(station, sheet)
-      }
+  match @decisions.get(station)?.decision {
+    some(:failing(_)) => true
+    some(:confirm(confirmed)) => @has_other_report(station, confirmed)
+    decision => any at, observer in @election.observers {
+      observer.station == station
+        and @contacts[at].thread.sheet() is some(sheet)
+        and (decision is some(:exclude) or @has_other_report(station, sheet))
+    }
   }
 }
 
@@ -104,7 +105,7 @@ spec fn Tally.has_heard(self, before: Tally, sms: Sms, now: Moment) -> Bool {
     }
 }
 
-// A good ruling decides its own station, and settles just the texts about it that were already in.
+// A ruling on a known station decides it, and settles just the texts about it that were already in.
 // One that's older than the ruling in force changes nothing, unless that one's date is yet to come.
 spec fn Tally.has_obeyed(self, before: Tally, ruling: Ruling, now: Moment) -> Bool {
   (station, decision) = rulings.interpret(ruling, @election) catch _ {

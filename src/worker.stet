@@ -13,6 +13,7 @@ import ./query { Timing }
 import ./snapshot
 import ./spool
 import ./tally { Outcome, Question, Tally }
+import ./wording
 
 pub data Options { timing: Timing, snapshot_every: Duration, text_gap: Duration }
 
@@ -80,7 +81,7 @@ fn start_up(home: Folder, timing: Timing) -> (io.Lock, State) {
   io.make_folders(home.inbox())
   io.make_folders(home.rulings())
   io.make_folders(home.snapshots())
-  journal.replay(home.journal(), batch => log_ignored(batch, state.apply(batch)))
+  journal.replay(home.journal(), batch => log_troubles(batch, state.apply(batch)))
   (lock, state)
 }
 
@@ -96,16 +97,18 @@ fn record(home: Folder, take happened: List<Event>) {
   semaphore.with_permit(JournalTurn, () => {
     batch = Batch { at: Clock.now(), events: happened }
     journal.save(home.journal(), Desk.next_batch(), batch)
-    log_ignored(batch, Desk.apply(batch))
+    log_troubles(batch, Desk.apply(batch))
   })
 }
 
-fn log_ignored(batch: Batch, outcomes: [Outcome]) {
+fn log_troubles(batch: Batch, outcomes: [Outcome]) {
   for at, event in batch.events {
     if event is :text(sms) and outcomes[at] is :unknown_phone {
       Log.line("ignored a text from {sms.from}, who isn't an observer")
     } else if event is :ruling(ruling) and outcomes[at] is :bad_ruling(reason) {
       Log.line("ignored a ruling on {ruling.station} by {ruling.clerk}: {reason}")
+    } else if event is :ruling(ruling) and outcomes[at] is :failing_ruling(mistake) {
+      Log.line("a ruling on {ruling.station} by {ruling.clerk} fails: {wording.describe(mistake)}")
     }
   }
 }
