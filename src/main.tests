@@ -616,3 +616,24 @@ test "a ruling that stops passing doesn't revive an earlier one, and counts once
     stop(third)
   })
 }
+
+test "a byte-order mark doesn't lose the first text or ruling of a file" {
+  sent = Moment.epoch()
+  (file, line) = each(
+    ("inbox/marked", json.encode(Sms { from: kofi, sent, text: "GA01 {posted}" })),
+    (
+      "rulings/marked",
+      json.encode(Ruling { station: "GA01", verdict: :confirm(posted), clerk: "Efua", made: sent }),
+    ),
+  )
+
+  with_one_station(() => {
+    write_file("vote/{file}", "\u{feff}{line}\n")
+    process = start_eager_worker()
+    stop(process)
+    expect national() == "120 98 3 221"
+
+    // Whatever goes to rejected/ is logged.
+    expect read_file("vote/{file}") is none and process.stderr() == ""
+  })
+}
