@@ -8,6 +8,11 @@ test "stations and observers are found however they're spelled" {
   expect election.find_observer("0249999999") is none
 }
 
+test "the roster's files may begin with a byte-order mark" {
+  marked = [candidates, stations, observers].map(file => "\u{feff}{file}")
+  expect Election.read(marked[0], marked[1], marked[2]) == small_election()
+}
+
 test "a region's name in another case is the same region" {
   election = Election.read(candidates, "{stations}AS02, ASHANTI ,10\n", observers)
   expect election.regions == ["Greater Accra", "Ashanti", "Northern"]

@@ -34,3 +34,12 @@ test "a file stays until its events are recorded" {
   expect drain("inbox", "rejected", read_good, _ => fail JournalIsFull {}) fails JournalIsFull {}
   expect drained() == [1]
 }
+
+// Each line is good or bad. The good ones are taken, and the file is kept only for a bad one.
+test "it makes no difference how an editor saved a file" (lines: List<Bool>) {
+  (mark, ending) = (each("", "\u{feff}"), each("\n", "\r\n"))
+  text = lines.map(is_good => if is_good { "good" } else { "bad" }).join(ending)
+  Fs.files["inbox/a"] = "{mark}{text}{each("", ending)}".bytes
+  expect drained().sum() == lines.count(is_good => is_good)
+  expect Fs.files.keys().any(name => name.starts_with("rejected/")) == lines.has(false)
+}
