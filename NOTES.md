@@ -39,6 +39,7 @@ Each has the answer that the program gives today.
 - An observer who has sent nothing isn't chased. The station is shown as silent.
 - A text from a phone that isn't on the roster is logged and kept, but never answered.
 - Only plain files in inbox/ and rulings/ are taken. A folder or a link there is left alone, with no message.
+- A UTF-8 byte-order mark at the start of a file in inbox/ or rulings/ is skipped.
 - A restart reads all the earlier texts and rulings against the roster as it is then. If that changes an observer's question, she's asked the new one.
 - A phone belongs to one observer at one station. A station may have several observers.
 - A candidate's code is up to 8 letters, and a station's up to 12 letters and digits. A figure is at most 999,999,999, and a report has at most 99 parts.

@@ -6,6 +6,9 @@ import ./events { Event }
 // In a flood, this many files share one save to the journal.
 const files_per_batch = 500
 
+// An editor may begin a file with this.
+const byte_order_mark = "\u{feff}"
+
 // Passes on the events of every file that's waiting. A crash may make it pass some on again.
 pub fn drain<E>(
   folder: Path,
@@ -38,8 +41,9 @@ pub fn drain<E>(
 // Adds the file's good lines to `found`, and returns whether those were all of them.
 fn read_file(file: Path, read_line: fn(Str) -> Event?, edit found: List<Event>) -> Bool {
   contents = io.read(file) catch io.Error { reason: :denied | :missing, .. } { return false }
+  unmarked = contents.strip_prefix(byte_order_mark) else contents
   var is_clean = true
-  for line in contents.split('\n') {
+  for line in unmarked.split('\n') {
     if line.trim().is_empty() { continue }
     if line.utf8() is some(text) and read_line(text) is some(event) {
       found.push(event)
