@@ -1,18 +1,7 @@
 # Notes
 
 ## Open questions
-Each has the answer that the program gives today.
-- **Is a correction chased if only its unchanged parts arrive?** No. They look like spare copies, so
-  the old figures stand. The alternative is to ask for the rest after every spare copy.
-- **If a report's first part completes an older one, and the rest is wrong, which is the last good
-  report?** The one that it completed, if that passed its checks, though it may mix two attempts. The
-  alternative is to go back to the report before it.
-- **Does a ruling come between the parts of a report?** Yes. It settles the parts that were already
-  in, so they're asked for again. Rule 8 is about the texts that no ruling has settled. The alternative
-  is to keep an unfinished report's parts.
-- **Can a text that was held up take a good report away?** Yes, if it was sent between the report's
-  parts and keeps them from joining. The result is the same as if it had arrived on time, and she's
-  asked for what's missing. The alternative is to let the totals depend on the order of arrival.
+There are none.
 
 ## Rules that must always hold
 1. My station counts once, with one version of its figures, or not at all.
@@ -49,6 +38,10 @@ Each has the answer that the program gives today.
 - A text with the same sender, time and words as an earlier one, all written the same way, is a duplicate.
 - Parts that are sent in order, from the first to the last, with no other text between them, are one report. Duplicates and ignored replies don't come between. Once the last is in, that report is checked by itself, even if one of its parts had completed an older one. If it isn't good, its own mistake is the problem, and an unreadable part can be resent alone.
 - Otherwise a part joins those that are held, and replaces any earlier copy. Once all the parts are in and readable they're used up, so a correction needs all of them again. A spare copy of a good report's part raises no question.
+- A correction isn't chased if only its unchanged parts arrive. They look like spare copies, so the old figures stand.
+- If a resend's first part completes a good report, and the rest is wrong, the one that it completed stays the last good report, though it may mix two attempts.
+- A ruling comes between the parts of a report. It settles those that were already in, so they're asked for again. Rules 8 and 10 are about the texts that no ruling has settled.
+- A held-up text is read where it was sent, even between two parts. If it keeps them from joining, their report is undone, and she's asked for what's missing.
 - A missing part is asked for after `--part-wait`, and any other mistake at once. The oldest question goes first, and a failed one waits 30 s.
 - A Retry-After of more than a day is taken as a day.
 - After a restart, the first question waits for the gap or what's left of Retry-After, whichever is longer. A clock that was set back can't make that longer than the gateway asked for.
