@@ -93,3 +93,9 @@ for number, row in enumerate(regions):
     assert [int(row[code]) for code in CANDIDATES] == [sum(each) for each in zip(*sheets)], row
 for column in list(nation)[3:]:
     assert int(nation[column]) == sum(int(row[column]) for row in regions), column
+
+# The two observers at a disputed station are next to each other, and each row has both reports.
+conflicts = [row for row in csv.DictReader(open("vote/calls.csv")) if row["reason"] == "conflict"]
+assert len(conflicts) == 2 * int(nation["disputed"]) > 0
+for at, row in enumerate(conflicts):
+    assert row["other_reports"] == "Observer: " + conflicts[at ^ 1]["last_good_report"], row
