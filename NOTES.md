@@ -1,7 +1,7 @@
 # Notes
 
 ## Open questions
-There are none.
+- Should `take` with an unknown region fail even while the clerk's own station is still listed? The ticket says both that she's shown it "whatever region she gives" and that an unknown region fails. For now it fails, and her hold isn't started afresh.
 
 ## Rules that must always hold
 1. My station counts once, with one version of its figures, or not at all.
@@ -19,13 +19,16 @@ There are none.
     of those dates, however they arrive.
 11. Once a clerk has ruled on a station, the figures of the ruling in force count there, or nothing
     does.
+12. No two clerks ever hold one station at once, whatever crashes or restarts.
+13. Only a hold, a rest or a waiting ruling keeps a listed station from the clerks.
+14. Taking or releasing a station never removes a row or changes a total.
 
 ## Other rules
 - A station stays in the totals while a correction to it is chased. A good report stands until its sender replaces it with another good one, or a clerk rules.
 - A station is out of the totals while its observers disagree, even if most of them agree.
 - A posted sheet that doesn't add up, or has more ballots than registered voters, stays out. Not even a clerk can enter it.
 - An observer can't overturn a clerk. The ruling stands, and the clerks are asked to call again.
-- An observer who has sent nothing isn't chased. The station is shown as silent.
+- An observer who has sent nothing is never texted. From `--reports-due` on, she's listed for a call if her whole station is silent. Without that option she isn't.
 - A text from a phone that isn't on the roster is logged and kept, but never answered.
 - Only plain files in inbox/ and rulings/ are taken. A folder or a link there is left alone, with no message.
 - A UTF-8 byte-order mark at the start of a file in inbox/ or rulings/ is skipped.
@@ -51,4 +54,14 @@ There are none.
 - A ruling replaces any earlier one, and settles every text about its station that the worker had taken in when it was made.
 - A ruling that's older than the one in force is logged and ignored. But any ruling replaces one that's dated in the future.
 - A ruling whose figures fail the checks is logged, but it replaces earlier ones and settles texts as any other does. One on an unknown station is logged and ignored.
+- A clerk holds one station at most. While it's listed, `take` shows it again and starts her hold afresh, for that command's `--hold`, with no new try. Once it isn't, `take` ends her hold, with no rest.
+- A hold that has run out is nobody's. She can't release it, and taking that station again is a new try.
+- A clock that's set back doesn't end a hold or a rest. One that then seems to begin in the future begins again at the next clerk's command that succeeds.
+- Only `confirm` and `exclude` clear a station's tries and note. A ruling that's put in rulings/ by hand doesn't, and isn't refused for a hold.
+- A ruling waits for as long as its file is in rulings/, whoever put it there. The worker removes the file only once calls.csv shows what came of it.
+- If `confirm` or `exclude` is cut short just after saving its ruling, the ruling stands, and the hold, rest, tries and note stay until it's run again.
+- Clerks' names and regions match whatever their case, in any alphabet, and spaces around them don't count. A note is signed with the name as it was typed for `release`.
+- A blank name or note, or a length of time that isn't more than 0, is a wrong command line, and exits with 2.
+- `take` reads the regions and the registered voters from the roster as it is then. A listed station that's no longer in it is taken to have no voters.
+- A calls.csv from before it had `standing` is still a call list. Until the worker replaces it, `take` shows that cell empty, and chooses without it.
 - Coverage is rounded down, so 100.0% means every station.
