@@ -6,7 +6,7 @@ import ./sheet { Sheet }
 import ./tally { Tally }
 import ./wording
 
-type Reason = conflict | unanswered | not_texted | undeliverable
+type Reason = conflict | unanswered | not_texted | undeliverable | silent
 
 data Call { observer: Size, reason: Reason }
 
@@ -77,11 +77,11 @@ fn list(count: Tally, now: Moment) -> List<Call> {
   }
 
   // Nobody is called for nothing.
-  claim every call in result { has_cause(count, call) }
+  claim every call in result { has_cause(count, call, now) }
 
   var calls = List<Call>()
   for station, team in count.teams {
-    invariant every call in calls { has_cause(count, call) }
+    invariant every call in calls { has_cause(count, call, now) }
     invariant every at, observer in count.election.observers {
       if observer.station < station and is_owed_a_call(count, at, now) {
         calls.any(call => call.observer == at)
@@ -89,8 +89,10 @@ fn list(count: Tally, now: Moment) -> List<Call> {
     }
 
     has_conflict = count.has_conflict(station)
+    is_late =
+      count.timing.reports_due is some(due) and now >= due and count.standing_of(station) is :silent
     for done, observer in team {
-      invariant every call in calls { has_cause(count, call) }
+      invariant every call in calls { has_cause(count, call, now) }
       invariant every at, other in count.election.observers {
         if (other.station < station or team[..done].has(at)) and is_owed_a_call(count, at, now) {
           calls.any(call => call.observer == at)
@@ -99,7 +101,7 @@ fn list(count: Tally, now: Moment) -> List<Call> {
 
       prove count.election.observers[observer].station == station
       chased = count.contacts[observer].query
-      reason = reason_to_call(has_conflict, chased, now, count.timing) else continue
+      reason = reason_to_call(has_conflict, is_late, chased, now, count.timing) else continue
       calls.push(Call { observer, reason })
     }
   }
@@ -107,37 +109,46 @@ fn list(count: Tally, now: Moment) -> List<Call> {
   calls
 }
 
-// Whether her station has a conflict, or her problem couldn't be delivered or isn't known to be
-// recent.
+// Whether her station has a conflict or should have reported by now, or her problem couldn't be
+// delivered or isn't known to be recent.
 spec fn is_owed_a_call(count: Tally, observer: Int, now: Moment) -> Bool {
   require 0 <= observer < count.contacts.size
 
   count.is_contested(count.election.observers[observer].station)
+    or is_silent_too_long(count, count.election.observers[observer].station, now)
     or (count.contacts[observer].query is some(open)
       and (open.delivery is :refused
         or not (open.opened <= now < open.opened + count.timing.escalate_after)))
 }
 
-spec fn has_cause(count: Tally, call: Call) -> Bool {
+spec fn is_silent_too_long(count: Tally, station: Size, now: Moment) -> Bool {
+  count.is_silent(station) and count.timing.reports_due is some(due) and due <= now
+}
+
+spec fn has_cause(count: Tally, call: Call, now: Moment) -> Bool {
   observer = count.election.observers.get(call.observer) else return false
   if count.is_contested(observer.station) { return call.reason is :conflict }
-  call.reason is not :conflict and count.contacts[call.observer].thread.problem() is not none
+  if is_silent_too_long(count, observer.station, now) { return call.reason is :silent }
+  call.reason is not :conflict | :silent
+    and count.contacts[call.observer].thread.problem() is not none
 }
 
 fn reason_to_call(
   has_conflict: Bool,
+  is_late: Bool,
   chased: Query?,
   now: Moment,
   timing: query.Timing,
 ) -> Reason? {
-  claim if has_conflict { result is not none }
+  claim if has_conflict or is_late { result is not none }
   claim if chased is some(open) and now >= open.opened + timing.escalate_after {
     result is not none
   }
 
-  claim if not has_conflict and chased is none { result is none }
+  claim if not has_conflict and not is_late and chased is none { result is none }
 
   if has_conflict { return :conflict }
+  if is_late { return :silent }
   pending = try chased
   if not pending.needs_clerk(now, timing) { return none }
   match pending.delivery {

@@ -2,6 +2,10 @@ import ./sample { ama, deliver, empty_tally, kofi, minute, yaw }
 
 fn rows(count: Tally, at: Int) -> Text { render(count, minute(at)).lines()[1..].join("\n") }
 
+fn observers(count: Tally, at: Int) -> List<Text> {
+  csv.rows(rows(count, at), ',').map(row => "{row[2]} {row[4]}")
+}
+
 test "observers who disagree are listed at once, with what each one said" {
   var count = empty_tally()
   deliver(edit count, 0, ama, "GA01 ADO 10 BOA 20 REJ 1 TOTAL 31")
@@ -20,4 +24,15 @@ test "a problem is listed once it's overdue, until it's put right" {
   expect rows(count, 30) == "AS01,Ashanti,Yaw,024 000 0004,not_texted,Still missing 2/2,,"
   deliver(edit count, 31, yaw, "AS01 2/2 REJ 0 TOTAL 11")
   expect rows(count, 31) == ""
+}
+
+test "a silent station's observers are listed from when reports are due, until one of them texts" {
+  timing = query.Timing { part_wait: 3m, escalate_after: 30m, reports_due: minute(10) }
+  var count = Tally(sample.small_election(), timing)
+  deliver(edit count, 0, sample.esi, "hello")
+  deliver(edit count, 0, yaw, "OK")
+  expect rows(count, 9) == ""
+  expect observers(count, 10) == ["Ama silent", "Kofi silent", "Yaw silent", "Fuseini silent"]
+  deliver(edit count, 11, kofi, "hello")
+  expect observers(count, 11) == ["Yaw silent", "Fuseini silent"]
 }

@@ -24,6 +24,7 @@ data Run {
   text_gap: Wait = 2s,         // the least time between outgoing texts
   part_wait: Wait = 3m,        // how long to wait for a report's other parts before asking
   escalate_after: Wait = 30m,  // how long a problem may stay open before the clerks get it
+  reports_due: Moment?,        // when the clerks start to call the silent stations
 }
 
 data Signed {
@@ -34,7 +35,7 @@ type Name = Text where not it.is_blank(), "can't be blank"
 type Wait = Duration where it > 0s, "must be more than 0s"
 
 Command is cli.Cli
-Run is cli.Cli
+Run is cli.Cli { reports_due as "--reports-due TIME" }
 Signed is cli.Cli { clerk as "--clerk NAME" }
 
 // Every text goes through the one loop that paces them.
@@ -48,7 +49,11 @@ const shutdown_grace = 30s
 fn run_worker(home: Folder, run: Run) {
   channel = Gateway.from_env()
   options = worker.Options {
-    timing: Timing { part_wait: run.part_wait, escalate_after: run.escalate_after },
+    timing: Timing {
+      part_wait: run.part_wait,
+      escalate_after: run.escalate_after,
+      reports_due: run.reports_due,
+    },
     snapshot_every: run.snapshot_every,
     text_gap: run.text_gap,
   }

@@ -216,6 +216,8 @@ fn Model.row(self, region: Str, now: Moment) -> Map<Text, Text> {
   row
 }
 
+const reports_due = Moment.epoch() + 30m + 2s
+
 // An observer's row on the clerks' list, if she has one.
 fn Model.call(self, person: Person, now: Moment) -> Map<Text, Text>? {
   place = try person.post
@@ -223,7 +225,14 @@ fn Model.call(self, person: Person, now: Moment) -> Map<Text, Text>? {
   is_conflict = @ruling_mistake(place) is not none
     or @versions(place).any(version => @counted(place) != version)
   var row = Map<Text, Text>()
-  row["reason"] = if is_conflict { "conflict" } else { try (try page.trouble).reason(now) }
+  row["reason"] = if is_conflict {
+    "conflict"
+  } else if @status(place) is :silent and now >= reports_due {
+    "silent"
+  } else {
+    try (try page.trouble).reason(now)
+  }
+
   row["station"] = place.code
   row["region"] = place.region
   row["observer"] = person.name
@@ -266,7 +275,7 @@ fn empty_tally() -> Tally {
   }
 
   roster = Election.read("code\nADO\nBOA\n", stations, observers)
-  Tally(roster, Timing { part_wait: 3m, escalate_after: 30m })
+  Tally(roster, Timing { part_wait: 3m, escalate_after: 30m, reports_due })
 }
 
 fn by_heading(file: Str) -> List<Map<Text, Text>> {

@@ -5,7 +5,8 @@ import ./report { Problem }
 const max_questions = 3
 const retry_wait = 30s
 
-pub data Timing { part_wait: Duration, escalate_after: Duration }
+// Without `reports_due`, a silent station is never called.
+pub data Timing { part_wait: Duration, escalate_after: Duration, reports_due: Moment? = none }
 
 // `refused` means that the gateway won't deliver to this phone.
 pub type Delivery = waiting | sent | refused

@@ -133,6 +133,7 @@ pub fn Tally.standing_of(self, station: Size) -> Standing {
   claim if @decisions.get(station)?.decision is some(:confirm(sheet)) { result == :accepted(sheet) }
   claim (result is :excluded) == (@decisions.get(station)?.decision is some(:exclude))
   claim if @decisions.get(station)?.decision is some(:failing(_)) { result is :disputed }
+  claim (result is :silent) == @is_silent(station)
 
   // No observer's report counts once a clerk has ruled.
   claim if @decisions.get(station) is some(ruled) and result is :accepted(sheet) {

@@ -68,6 +68,13 @@ pub spec fn Tally.is_contested(self, station: Size) -> Bool {
   }
 }
 
+// Whether no clerk has ruled on it, and none of its observers has sent a text.
+pub spec fn Tally.is_silent(self, station: Size) -> Bool {
+  not @decisions.has(station) and every at, observer in @election.observers {
+    if observer.station == station { @contacts[at].thread.is_empty() }
+  }
+}
+
 // These two go by the roster, and not by the tally's teams.
 spec fn Tally.has_report(self, station: Int, sheet: Sheet) -> Bool {
   any at, observer in @election.observers {
