@@ -14,7 +14,7 @@ data GoodReport { sender: Size, sheet: Sheet }
 
 const headings: List<Text> = [
   "station", "region", "observer", "phone", "reason", "problem", "last_good_report",
-  "other_reports",
+  "other_reports", "standing",
 ]
 
 // Returns a CSV file with a row for each call. Those about one station are next to each other.
@@ -34,6 +34,7 @@ pub fn render(count: Tally, now: Moment) -> Text {
       problems(count, call.observer).join("; "),
       contact.thread.sheet().map(sheet => report.text_of(sheet, count.election.candidates)) else "",
       other_reports(count, call.observer).map(other => signed_text(count, other)).join("; "),
+      count.standing_of(observer.station).word(),
     ])
   }
 

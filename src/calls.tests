@@ -12,8 +12,8 @@ test "observers who disagree are listed at once, with what each one said" {
   expect rows(count, 0) == ""
   deliver(edit count, 0, kofi, "GA01 ADO 20 BOA 10 REJ 1 TOTAL 31")
   expect rows(count, 0) == """
-    GA01,Greater Accra,Ama,024 000 0001,conflict,,ADO 10 BOA 20 REJ 1 TOTAL 31,Kofi: ADO 20 BOA 10 REJ 1 TOTAL 31
-    GA01,Greater Accra,Kofi,024 000 0002,conflict,,ADO 20 BOA 10 REJ 1 TOTAL 31,Ama: ADO 10 BOA 20 REJ 1 TOTAL 31
+    GA01,Greater Accra,Ama,024 000 0001,conflict,,ADO 10 BOA 20 REJ 1 TOTAL 31,Kofi: ADO 20 BOA 10 REJ 1 TOTAL 31,disputed
+    GA01,Greater Accra,Kofi,024 000 0002,conflict,,ADO 20 BOA 10 REJ 1 TOTAL 31,Ama: ADO 10 BOA 20 REJ 1 TOTAL 31,disputed
     """
 }
 
@@ -21,7 +21,8 @@ test "a problem is listed once it's overdue, until it's put right" {
   var count = empty_tally()
   deliver(edit count, 0, yaw, "AS01 1/2 ADO 5 BOA 6")
   expect rows(count, 29) == ""
-  expect rows(count, 30) == "AS01,Ashanti,Yaw,024 000 0004,not_texted,Still missing 2/2,,"
+  expect rows(count, 30)
+    == "AS01,Ashanti,Yaw,024 000 0004,not_texted,Still missing 2/2,,,incomplete"
   deliver(edit count, 31, yaw, "AS01 2/2 REJ 0 TOTAL 11")
   expect rows(count, 31) == ""
 }

@@ -498,10 +498,10 @@ fn confirm(figures: Str) {
   wait(7s)
 }
 
-// Each row of the clerks' list, as its observer and the cells from its reason on.
+// Each row of the clerks' list, as its observer and the cells from its reason to the other reports.
 fn call_rows() -> List<List<Text>> {
   listed = read_file("vote/calls.csv") else panic("the worker has started")
-  csv.rows(listed, ',')[1..].map(row => [row[2]] + row[4..])
+  csv.rows(listed, ',')[1..].map(row => [row[2]] + row[4..8])
 }
 
 test "a clerk sees the good report that her ruling will overrule" {
@@ -511,7 +511,7 @@ test "a clerk sees the good report that her ruling will overrule" {
     send(ama, wrong_sum)
     expect national() == "120 98 3 221"
     expect read_file("vote/calls.csv")?.lines().first()
-      == "station,region,observer,phone,reason,problem,last_good_report,other_reports"
+      == "station,region,observer,phone,reason,problem,last_good_report,other_reports,standing"
 
     mistake = "The votes and REJ add up to 221, but TOTAL is 222"
     expect call_rows() == [["Ama", "unanswered", mistake, "", "Kofi: {posted}"]]

@@ -252,6 +252,7 @@ fn Model.call(self, person: Person, now: Moment) -> Map<Text, Text>? {
   }
 
   row["other_reports"] = others.join("; ")
+  row["standing"] = @status(place).name
   row
 }
 

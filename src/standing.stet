@@ -9,6 +9,17 @@ pub type Decision = confirm(Sheet) | failing(Problem) | exclude
 // `incomplete` means that there have been texts, but no good report.
 pub type Standing = accepted(Sheet) | incomplete | disputed | excluded | silent
 
+// The heading that a snapshot counts it under.
+pub fn Standing.word(self) -> Str {
+  match self {
+    :accepted(_) => "accepted"
+    :incomplete => "incomplete"
+    :disputed => "disputed"
+    :excluded => "excluded"
+    :silent => "silent"
+  }
+}
+
 // `sheets` has the latest good report from each of the station's observers who has sent one.
 pub fn decide(decision: Decision?, sheets: [Sheet], has_texts: Bool) -> Standing {
   claim if decision is some(:confirm(sheet)) { result == :accepted(sheet) }

@@ -211,9 +211,9 @@ test "a ruling whose figures fail, for any cause, keeps its station out and its 
 
   deliver(edit tally, 2, kofi, "hello")
   expect tally.standing_of(0) is :disputed and tally.waiting_question() is not none
-  expect csv.rows(calls.render(tally, minute(2)), ',')[1..].map(row => copy row[4..]) == [
-    ["conflict", "The ruling fails: {mistake}", "", ""],
-    ["conflict", "The ruling fails: {mistake}; The text began with 'HELLO'", "", ""],
+  expect csv.rows(calls.render(tally, minute(2)), ',')[1..].map(row => copy row[4..9]) == [
+    ["conflict", "The ruling fails: {mistake}", "", "", "disputed"],
+    ["conflict", "The ruling fails: {mistake}; The text began with 'HELLO'", "", "", "disputed"],
   ]
 }
 
