@@ -1,5 +1,7 @@
-// Lists the observers that the telephone clerks should call.
+// Lists the observers that the telephone clerks should call, and reads that list back for `take`.
 import csv
+import ./election { Election }
+import ./holds { Book, Listed }
 import ./query { Query }
 import ./report
 import ./sheet { Sheet }
@@ -12,20 +14,22 @@ data Call { observer: Size, reason: Reason }
 
 data GoodReport { sender: Size, sheet: Sheet }
 
-const headings: List<Text> = [
+// These come from the tally, and the rest of a row from the clerks' book.
+const call_headings: List<Text> = [
   "station", "region", "observer", "phone", "reason", "problem", "last_good_report",
   "other_reports", "standing",
 ]
 
+const book_headings: List<Text> = ["held_by", "tries", "note"]
+
 // Returns a CSV file with a row for each call. Those about one station are next to each other.
-pub fn render(count: Tally, now: Moment) -> Text {
-  var out = csv.Writer.for_people(',', line_ending: :lf)
-  out.write_row(headings)
+pub fn render(count: Tally, book: Book, now: Moment) -> Text {
+  var out = start_file()
   for call in list(count, now) {
     contact = count.contacts[call.observer]
     observer = count.election.observers[call.observer]
     station = count.election.stations[observer.station]
-    out.write_row([
+    cells: List<Text> = [
       station.code,
       count.election.regions[station.region],
       observer.name,
@@ -35,10 +39,53 @@ pub fn render(count: Tally, now: Moment) -> Text {
       contact.thread.sheet().map(sheet => report.text_of(sheet, count.election.candidates)) else "",
       other_reports(count, call.observer).map(other => signed_text(count, other)).join("; "),
       count.standing_of(observer.station).word(),
-    ])
+    ]
+    out.write_row(cells + book_cells(book, station.code, now))
   }
 
   out.take_text()
+}
+
+// Returns each station in a file that `render` made, in its order.
+pub fn stations_in(file: Str, roster: Election) -> List<Listed> {
+  var found = List<Listed>(), reader = csv.named_reader(file, ',')
+  while reader.next() {
+    code = cell(reader, "station")
+    if found.last()?.code == code { continue }
+
+    // The roster may have lost it since the worker started, but it's still listed.
+    registered = roster.find_station(code).map(at => roster.stations[at].registered) else 0
+    is_settled = cell(reader, "standing") is "accepted" | "excluded"
+    found.push(Listed { code, region: cell(reader, "region"), is_settled, registered })
+  }
+
+  found
+}
+
+// Returns the heading and one station's rows from such a file, with the book as it is now.
+pub fn excerpt(file: Str, code: Str, book: Book, now: Moment) -> Text {
+  var out = start_file(), reader = csv.named_reader(file, ',')
+  while reader.next() {
+    if cell(reader, "station") != code { continue }
+    out.write_row(call_headings.map(heading => cell(reader, heading)) + book_cells(book, code, now))
+  }
+
+  out.take_text()
+}
+
+// An earlier version's file has no `standing`.
+fn cell(reader: csv.Reader, heading: Str) -> Text {
+  csv.unescape_formula(reader.get(heading) else "")
+}
+
+fn start_file() -> csv.Writer {
+  var out = csv.Writer.for_people(',', line_ending: :lf)
+  out.write_row(call_headings + book_headings)
+  out
+}
+
+fn book_cells(book: Book, code: Str, now: Moment) -> List<Text> {
+  [book.holder(code, now) else "", "{book.tries(code)}", book.note(code)]
 }
 
 fn problems(count: Tally, observer: Size) -> List<Text> {

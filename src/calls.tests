@@ -1,6 +1,6 @@
 import ./sample { ama, deliver, empty_tally, kofi, minute, yaw }
 
-fn rows(count: Tally, at: Int) -> Text { render(count, minute(at)).lines()[1..].join("\n") }
+fn rows(count: Tally, at: Int) -> Text { render(count, Book(), minute(at)).lines()[1..].join("\n") }
 
 fn observers(count: Tally, at: Int) -> List<Text> {
   csv.rows(rows(count, at), ',').map(row => "{row[2]} {row[4]}")
@@ -12,8 +12,8 @@ test "observers who disagree are listed at once, with what each one said" {
   expect rows(count, 0) == ""
   deliver(edit count, 0, kofi, "GA01 ADO 20 BOA 10 REJ 1 TOTAL 31")
   expect rows(count, 0) == """
-    GA01,Greater Accra,Ama,024 000 0001,conflict,,ADO 10 BOA 20 REJ 1 TOTAL 31,Kofi: ADO 20 BOA 10 REJ 1 TOTAL 31,disputed
-    GA01,Greater Accra,Kofi,024 000 0002,conflict,,ADO 20 BOA 10 REJ 1 TOTAL 31,Ama: ADO 10 BOA 20 REJ 1 TOTAL 31,disputed
+    GA01,Greater Accra,Ama,024 000 0001,conflict,,ADO 10 BOA 20 REJ 1 TOTAL 31,Kofi: ADO 20 BOA 10 REJ 1 TOTAL 31,disputed,,0,
+    GA01,Greater Accra,Kofi,024 000 0002,conflict,,ADO 20 BOA 10 REJ 1 TOTAL 31,Ama: ADO 10 BOA 20 REJ 1 TOTAL 31,disputed,,0,
     """
 }
 
@@ -22,7 +22,7 @@ test "a problem is listed once it's overdue, until it's put right" {
   deliver(edit count, 0, yaw, "AS01 1/2 ADO 5 BOA 6")
   expect rows(count, 29) == ""
   expect rows(count, 30)
-    == "AS01,Ashanti,Yaw,024 000 0004,not_texted,Still missing 2/2,,,incomplete"
+    == "AS01,Ashanti,Yaw,024 000 0004,not_texted,Still missing 2/2,,,incomplete,,0,"
   deliver(edit count, 31, yaw, "AS01 2/2 REJ 0 TOTAL 11")
   expect rows(count, 31) == ""
 }
@@ -36,4 +36,24 @@ test "a silent station's observers are listed from when reports are due, until o
   expect observers(count, 10) == ["Ama silent", "Kofi silent", "Yaw silent", "Fuseini silent"]
   deliver(edit count, 11, kofi, "hello")
   expect observers(count, 11) == ["Yaw silent", "Fuseini silent"]
+}
+
+test "a station's rows are read back just as they're listed, whatever is in their cells" (
+  name: Text,
+  region: Text,
+) {
+  code = each("GA01", "007", "1E5", "TRUE", "123456789012")
+  sign = each("", "=", "'", "'=", "a,-", "\"\n")
+  var stations = csv.Writer.for_programs(','), people = csv.Writer.for_programs(',')
+  stations.write_row(["station", "region", "registered"])
+  stations.write_row([code, "{sign}{region}.", "5"])
+  people.write_row(["phone", "name", "station"])
+  for number in [ama, kofi] { people.write_row([number, "{sign}{name}", code]) }
+  roster = Election.read(sample.candidates, stations.take_text(), people.take_text())
+  timing = query.Timing { part_wait: 3m, escalate_after: 30m, reports_due: minute(0) }
+
+  file = render(Tally(roster, timing), Book(), minute(0))
+  expect excerpt(file, code, Book(), minute(0)) == file
+  expect stations_in(file, roster)
+    == [Listed { code, region: roster.regions[0], is_settled: false, registered: 5 }]
 }

@@ -1,12 +1,42 @@
-// Hands a clerk's ruling to the worker, which needn't be running at the time.
+// The clerks' commands. The worker needn't be running at the time.
 import codec
+import csv
 import io
 import json
+import ./calls
 import ./events { Ruling, Verdict }
-import ./folder { Folder }
+import ./folder { DamagedFile, Folder }
+import ./holds { Listed, Request, Work }
 import ./rulings { BadRuling }
 import ./wording
 
+pub data Refused { reason: Text }
+
+pub fn hand_out(home: Folder, request: Request) {
+  roster = home.read_election()
+  if request.region is some(wanted)
+      and not roster.regions.any(name => holds.is_same_name(name, wanted)) {
+    fail Refused { reason: "there's no region {wanted}" }
+  }
+
+  rows = home.change_book((edit book, now) => {
+    list = read_list(home)
+    work = Work { stations: calls.stations_in(list, roster), waiting: Set() }
+    book.hand_out(request, work, now).map(code => calls.excerpt(list, code, book, now))
+  }) catch csv.ParseError(e) {
+    fail DamagedFile { name: "calls.csv", reason: "{e}" }
+  }
+
+  io.write_stdout(rows else "No station to call.\n")
+}
+
+fn read_list(home: Folder) -> Text {
+  io.read_text(home.calls()) catch io.Error { reason: :missing, .. } {
+    fail Refused { reason: "there's no call list until the worker has run" }
+  }
+}
+
+// Hands a ruling to the worker.
 pub fn submit(home: Folder, clerk: Str, station: Str, verdict: Verdict) {
   // Figures that fail would take the station out of the totals.
   claim before io.save(_, _) {

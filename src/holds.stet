@@ -1,10 +1,11 @@
 // Which clerk is calling which station, and who has tried already. It uses no ports: the worker's
 // list and the time are passed in.
+import json { Json }
 import time
 import unicode
 import ./sheet { Count }
 
-pub type Length = Duration where it > 0s, "must be more than 0s"
+type Length = Duration where it > 0s
 
 // It keeps its length, and not its end, so that a clock that's set back can't stretch it.
 data Span { began: Moment, length: time.Seconds }
@@ -18,6 +19,8 @@ data Card { state: State = :free, tries: Size = 0, note: Text = "" }
 
 // It has a card for each station that has been tried, by its code.
 pub type Book { cards: Map<Text, Card> = Map() }
+
+pub Book is Json { is_saved = true }
 
 // A station on the worker's list. It's settled if it's accepted or excluded.
 pub data Listed { code: Text, region: Text, is_settled: Bool, registered: Count }
@@ -44,10 +47,6 @@ pub fn Book.holder(self, code: Str, now: Moment) -> Text? {
 pub fn Book.tries(self, code: Str) -> Size { @cards.get(code)?.tries else 0 }
 
 pub fn Book.note(self, code: Str) -> Text { @cards.get(code)?.note else "" }
-
-fn Book.is_held_by(self, code: Str, clerk: Str, now: Moment) -> Bool {
-  @holder(code, now) is some(name) and is_same_name(name, clerk)
-}
 
 fn Book.is_resting(self, code: Str, now: Moment) -> Bool {
   @cards.get(code)?.state is some(:resting(span)) and not span.is_over(now)

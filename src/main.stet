@@ -3,10 +3,11 @@ import cli
 import io
 import sockets
 import system
-import ./clerk
+import ./clerk { Refused }
 import ./election { BadRoster }
-import ./folder { Folder }
+import ./folder { DamagedFile, Folder }
 import ./gateway { Gateway }
+import ./holds { Request }
 import ./journal { Damaged }
 import ./query { Timing }
 import ./rulings { BadRuling }
@@ -16,6 +17,7 @@ import ./worker { AlreadyRunning }
 // Counts the results that election observers send by text.
 type Command =
   | run(folder: cli.File, Run)                                       // work until stopped
+  | hand_out(folder: cli.File, Take)                                 // get a station to call
   | confirm(folder: cli.File, station: Text, figures: Text, Signed)  // set a station's figures
   | exclude(folder: cli.File, station: Text, Signed)                 // leave a station out
 
@@ -27,6 +29,12 @@ data Run {
   reports_due: Moment?,        // when the clerks start to call the silent stations
 }
 
+data Take {
+  clerk: Name,       // who will make the call
+  region: Text?,     // choose only from this region
+  hold: Wait = 10m,  // how long the station is hers
+}
+
 data Signed {
   clerk: Name,  // who made the call, for the journal
 }
@@ -34,8 +42,9 @@ data Signed {
 type Name = Text where not it.is_blank(), "can't be blank"
 type Wait = Duration where it > 0s, "must be more than 0s"
 
-Command is cli.Cli
+Command is cli.Cli { hand_out as "take" }
 Run is cli.Cli { reports_due as "--reports-due TIME" }
+Take is cli.Cli { clerk as "--clerk NAME", region as "--region REGION" }
 Signed is cli.Cli { clerk as "--clerk NAME" }
 
 // Every text goes through the one loop that paces them.
@@ -68,6 +77,10 @@ fn run_worker(home: Folder, run: Run) {
 fn perform(command: Command) {
   match command {
     :run(top, run) => run_worker(Folder { top: top.path() }, run)
+    :hand_out(top, asked) => clerk.hand_out(
+      Folder { top: top.path() },
+      Request { clerk: asked.clerk, region: asked.region, length: asked.hold },
+    )
     :confirm(top, station, figures, signed) =>
       clerk.submit(Folder { top: top.path() }, signed.clerk, station, :confirm(figures))
     :exclude(top, station, signed) =>
@@ -82,6 +95,8 @@ fn main() -> u8 {
       BadRoster(bad) => "{bad.file}: {bad.reason}"
       BadRuling(bad) => "{bad.reason}, so nothing was saved"
       Damaged(bad) => "the journal is damaged at {bad.file}: {bad.reason}"
+      DamagedFile(bad) => "{bad.name} is damaged: {bad.reason}"
+      Refused(refused) => "{refused.reason}"
       AlreadyRunning(_) => "another worker is using this folder"
       else => "{e}"
     }

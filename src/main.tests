@@ -511,7 +511,7 @@ test "a clerk sees the good report that her ruling will overrule" {
     send(ama, wrong_sum)
     expect national() == "120 98 3 221"
     expect read_file("vote/calls.csv")?.lines().first()
-      == "station,region,observer,phone,reason,problem,last_good_report,other_reports,standing"
+      == "station,region,observer,phone,reason,problem,last_good_report,other_reports,standing,held_by,tries,note"
 
     mistake = "The votes and REJ add up to 221, but TOTAL is 222"
     expect call_rows() == [["Ama", "unanswered", mistake, "", "Kofi: {posted}"]]

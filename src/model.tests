@@ -4,6 +4,7 @@ import time
 import ./calls
 import ./election { Election }
 import ./events { Attempt, Ruling, Sms, Verdict }
+import ./holds { Book }
 import ./query { Delivery, Timing }
 import ./snapshot
 import ./tally { Tally }
@@ -253,6 +254,9 @@ fn Model.call(self, person: Person, now: Moment) -> Map<Text, Text>? {
 
   row["other_reports"] = others.join("; ")
   row["standing"] = @status(place).name
+  row["held_by"] = ""
+  row["tries"] = "0"
+  row["note"] = ""
   row
 }
 
@@ -341,7 +345,7 @@ fn Evening.compare(self) {
     == ["Greater Accra", "Ashanti", "National"].map(region => @model.row(region, @now))
 
   for at in [@now, @now + 30m - 1s, @now + 30m] {
-    expect by_heading(calls.render(@count, at))
+    expect by_heading(calls.render(@count, Book(), at))
       == Place.all.flat_map(place => place.team()).filter_map(person => @model.call(person, at))
   }
 }
@@ -403,7 +407,7 @@ test "any row shows the clerk each good report that her ruling would settle" (st
   var evening = Evening { count: empty_tally() }
   for step in steps {
     evening.play(step)
-    for row in by_heading(calls.render(evening.count, evening.now + 30m)) {
+    for row in by_heading(calls.render(evening.count, Book(), evening.now + 30m)) {
       place = Place.all.first_where(known => known.code == row["station"]) else panic("no station")
       shown = row.values().join(",")
       for version in evening.model.versions(place) { expect shown.contains(version.text()) }

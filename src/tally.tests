@@ -1,6 +1,7 @@
 import csv
 import random
 import ./calls
+import ./holds { Book }
 import ./sample { ama, deliver, empty_tally, esi, kofi, minute }
 
 const good = "GA01 ADO 10 BOA 20 REJ 1 TOTAL 31"
@@ -211,7 +212,7 @@ test "a ruling whose figures fail, for any cause, keeps its station out and its 
 
   deliver(edit tally, 2, kofi, "hello")
   expect tally.standing_of(0) is :disputed and tally.waiting_question() is not none
-  expect csv.rows(calls.render(tally, minute(2)), ',')[1..].map(row => copy row[4..9]) == [
+  expect csv.rows(calls.render(tally, Book(), minute(2)), ',')[1..].map(row => copy row[4..9]) == [
     ["conflict", "The ruling fails: {mistake}", "", "", "disputed"],
     ["conflict", "The ruling fails: {mistake}; The text began with 'HELLO'", "", "", "disputed"],
   ]
@@ -268,7 +269,7 @@ fn Tally.waiting_question(self) -> Text? { @next_question(minute(999))?.text }
 fn expect_settled(tally: Tally, figures: Str = "ADO 120 BOA 98 REJ 3 TOTAL 221") {
   expect tally.accepted() == figures
   expect tally.waiting_question() is none
-  expect not calls.render(tally, minute(999)).contains("Ama")
+  expect not calls.render(tally, Book(), minute(999)).contains("Ama")
 }
 
 test "a report that's sent again in full isn't mixed with an old part" {
@@ -298,12 +299,12 @@ test "the same mistake again gets no new text, even if it's sent in parts" {
   question = tally.next_question(minute(10)) else panic("the sum is wrong")
   delivery = each(query.Delivery.sent, :refused)
   _ = tally.apply(:attempt(Attempt { to: ama, question: question.id, delivery }), minute(10))
-  listed = calls.render(tally, minute(12))
+  listed = calls.render(tally, Book(), minute(12))
 
   deliver(edit tally, 11, ama, "GA01 {top}")
   deliver(edit tally, 12, ama, "GA01 {bottom_wrong_sum}")
   expect tally.waiting_question() is none
-  expect calls.render(tally, minute(12)) == listed
+  expect calls.render(tally, Book(), minute(12)) == listed
 }
 
 test "an unreadable part of a report that's sent again in full can be resent alone" {

@@ -8,6 +8,7 @@ import ./calls
 import ./events { Attempt, Batch, Event, Ruling, Sms }
 import ./folder { Folder }
 import ./gateway { Gateway }
+import ./holds { Book }
 import ./journal
 import ./query { Timing }
 import ./snapshot
@@ -42,7 +43,7 @@ fn State.pause_left(self, now: Moment) -> Duration { @count.pause_left(now) }
 
 fn State.totals(self, now: Moment) -> Text { snapshot.render(@count, now) }
 
-fn State.call_list(self, now: Moment) -> Text { calls.render(@count, now) }
+fn State.call_list(self, book: Book, now: Moment) -> Text { calls.render(@count, book, now) }
 
 // Works until it's canceled, or until a file can't be saved.
 pub fn run(home: Folder, channel: Gateway, options: Options) {
@@ -172,7 +173,10 @@ fn ask(home: Folder, channel: Gateway, question: Question) -> Duration {
   receipt.pause
 }
 
-fn publish_calls(home: Folder) { io.save(home.calls(), Desk.call_list(Clock.now())) }
+fn publish_calls(home: Folder) {
+  book = home.read_book()
+  io.save(home.calls(), Desk.call_list(book, Clock.now()))
+}
 
 fn publish_totals(home: Folder) {
   now = Clock.now()

@@ -1,0 +1,194 @@
+// The clerks' commands, run through the real main beside a worker.
+import csv
+import json
+import time
+import server/scenarios {
+  CommandResult, FakeResponse, HostProcess, PeerRequest, Peers, peer_address, read_file,
+  run_command, start_command, wait, write_file,
+}
+import ./events { Sms }
+import ./main
+import ./sample { ama, esi, kofi, yaw }
+
+shared type FakeGateway { texted: List<Text> = [] }
+
+FakeGateway is Peers {
+  fn respond(edit self, request: PeerRequest) -> FakeResponse {
+    @texted.push(request.text_at("to"))
+    FakeResponse {}
+  }
+}
+
+with scenarios, Peers = FakeGateway {}
+
+const stations = """
+  station,region,registered
+  GA01,Accra,900
+  GA02,Accra,400
+  AS01,Ashanti,600
+  NR01,Northern,600
+  NR02,Northern,800
+  """
+
+const observers = """
+  phone,name,station
+  0240000002,Kofi,GA01
+  0240000001,Ama,GA01
+  0240000003,Esi,GA02
+  0240000004,Yaw,AS01
+  0240000005,Fuseini,NR01
+  """
+
+const posted = "ADO 120 BOA 98 REJ 3 TOTAL 221"
+const wrong_sum = "ADO 120 BOA 98 REJ 3 TOTAL 222"
+
+const heading = "station,region,observer,phone,reason,problem,last_good_report,other_reports,standing,held_by,tries,note"
+const nothing = "No station to call."
+
+fn now() -> Moment { Moment.from_ms(scenarios.checkpoint().at) }
+
+fn send(from: Str, text: Str) {
+  write_file("vote/inbox/{from}", json.encode(Sms { from, sent: now(), text }))
+}
+
+fn with_roster(scene: fn()) {
+  files: [(Str, [u8])] = [
+    ("vote/candidates.csv", sample.candidates.bytes),
+    ("vote/stations.csv", stations.bytes),
+    ("vote/observers.csv", observers.bytes),
+  ]
+  settings: [Str] = ["SMS_URL={peer_address("sms")}", "SMS_TOKEN=secret"]
+  scenarios.run(main.main, autostart: false, settings: settings, files: files, scene)
+}
+
+// Reports are due that long from now, if at all.
+fn start_worker(due_in: Duration? = -1h) -> HostProcess {
+  option = due_in.map(length => "--reports-due {time.format(now() + length)}") else ""
+  start_command("run vote --escalate-after 1ms --text-gap 1ms {option}")
+}
+
+fn stop(worker: HostProcess) {
+  worker.signal(:term)
+  expect worker.wait_for_exit(1m) == 0
+}
+
+// Waits until the worker has taken what's waiting, and listed the calls again.
+fn settle() { wait(7s) }
+
+// Kofi's report counts, and Ama and Esi have been asked about theirs.
+fn with_evening(due_in: Duration? = -1h, scene: fn(HostProcess)) {
+  with_roster(() => {
+    send(kofi, "GA01 {posted}")
+    send(ama, "GA01 {wrong_sum}")
+    send(esi, "GA02 {wrong_sum}")
+    worker = start_worker(due_in)
+    settle()
+    scene(worker)
+  })
+}
+
+// Each row of a CSV file, as its cells under those headings, with bars between them.
+fn cells(file: Str, wanted: Str) -> List<Text> {
+  rows = csv.rows(file, ',')
+  columns = wanted.words().map(name => rows[0].find(name) else panic("no column {name}"))
+  rows[1..].map(row => columns.map(at => row[at]).join("|"))
+}
+
+fn listed(wanted: Str) -> List<Text> {
+  cells(read_file("vote/calls.csv") else panic("the worker has started"), wanted)
+}
+
+// Returns what `take` prints.
+fn shown(clerk: Str, options: Str = "") -> Text {
+  ran = run_command("take vote --clerk {clerk} {options}")
+  expect ran.exit_code == 0 and ran.stderr == ""
+  ran.stdout
+}
+
+fn station_in(output: Str) -> Text {
+  if output == "{nothing}\n" { nothing } else { cells(output, "station")[0] }
+}
+
+fn takes(clerk: Str, options: Str = "") -> Text { station_in(shown(clerk, options)) }
+
+// Runs a command that has to fail with those words, and change nothing.
+fn expect_refused(command: Str, words: Str) {
+  book = read_file("vote/holds.json")
+  ran = run_command(command)
+  expect ran.exit_code == 1 and ran.stdout == "" and ran.stderr.contains(words)
+  expect read_file("vote/holds.json") == book
+}
+
+const others: List<Text> = ["Kojo", "Abena", "Akua", "Kwame"]
+const yaw_for_efua = "{heading}\nAS01,Ashanti,Yaw,024 000 0004,silent,,,,silent,Efua,1,\n"
+
+test "silent stations are listed, and nobody there is texted" {
+  with_evening(_ => {
+    expect listed("observer reason standing held_by tries note") == [
+      "Ama|unanswered|accepted||0|",
+      "Esi|unanswered|incomplete||0|",
+      "Yaw|silent|silent||0|",
+      "Fuseini|silent|silent||0|",
+    ]
+    expect Peers.texted == [ama, esi]
+  })
+}
+
+test "silent stations aren't listed until reports are due" {
+  due_in: Duration? = each(none, 24h)
+  with_evening(due_in, _ => { expect listed("observer") == ["Ama", "Esi"] })
+}
+
+test "each clerk gets a station of her own, whether or not the worker is running" {
+  is_stopped = each(false, true)
+  with_evening(worker => {
+    if is_stopped { stop(worker) }
+    expect shown("Efua") == yaw_for_efua
+    expect others.map(clerk => takes(clerk)) == ["NR01", "GA02", "GA01", nothing]
+    if is_stopped { _ = start_worker() }
+    settle()
+    expect listed("station held_by tries")
+      == ["GA01|Akua|1", "GA02|Abena|1", "AS01|Efua|1", "NR01|Kojo|1"]
+  })
+}
+
+test "a clerk keeps her station until it leaves the list" {
+  with_evening(_ => {
+    expect takes("Efua") == "AS01" and shown("efua", "--region Northern") == yaw_for_efua
+    expect takes("Kojo", "--region accra") == "GA02"
+    send(yaw, "AS01 {posted}")
+    settle()
+    expect listed("observer") == ["Ama", "Esi", "Fuseini"] and takes("Efua") == "NR01"
+  })
+}
+
+test "take says why it can't" {
+  with_roster(() => {
+    expect_refused("take vote --clerk Efua", "no call list")
+    _ = start_worker()
+    settle()
+    expect takes("Kojo") == "GA01"
+    expect_refused("take vote --clerk {each("Efua", "Kojo")} --region Volta", "no region Volta")
+    expect run_command("take vote --clerk Efua --hold 0s").exit_code == 2
+    expect run_command(`take vote --clerk " "`).exit_code == 2
+
+    write_file("vote/holds.json", "?")
+    expect_refused("take vote --clerk Efua", "holds.json is damaged")
+  })
+}
+
+test "the list that an earlier version left can be taken from" {
+  with_roster(() => {
+    row = "GA02,Accra,Esi,024 000 0003,unanswered,The text was empty,,"
+    write_file("vote/calls.csv", "{heading.cut_text(",standing").0}\n{row}\n")
+    expect shown("Efua") == "{heading}\n{row},,Efua,1,\n"
+  })
+}
+
+test "a station that's listed is handed out, even if the roster has just lost it" {
+  with_evening(_ => {
+    write_file("vote/stations.csv", stations.replace("AS01", "AS02"))
+    write_file("vote/observers.csv", observers.replace("AS01", "AS02"))
+    expect others.map(clerk => takes(clerk)) == ["NR01", "GA02", "AS01", "GA01"]
+  })
+}
