@@ -36,6 +36,17 @@ fn read_list(home: Folder) -> Text {
   }
 }
 
+pub fn release(home: Folder, clerk: Str, station: Str, note: Str, rest: holds.Length) {
+  code = station.upper_ascii()
+  home.change_book((edit book, now) => {
+    if not book.release(code, clerk, note, rest, now) {
+      fail Refused { reason: "{clerk} doesn't hold {code}" }
+    }
+  })
+
+  Console.print("{code} is released.")
+}
+
 // Hands a ruling to the worker.
 pub fn submit(home: Folder, clerk: Str, station: Str, verdict: Verdict) {
   // Figures that fail would take the station out of the totals.

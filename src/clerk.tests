@@ -192,3 +192,51 @@ test "a station that's listed is handed out, even if the roster has just lost it
     expect others.map(clerk => takes(clerk)) == ["NR01", "GA02", "AS01", "GA01"]
   })
 }
+
+const release_as01 = `release vote as01 --clerk Efua --note "phone off"`
+
+test "a station that's released comes back after its rest, with the note" {
+  with_evening(_ => {
+    expect takes("Efua") == "AS01"
+    expect run_command("{release_as01} --again-after 2s")
+      == CommandResult { stdout: "AS01 is released.\n" }
+    wait(3s)
+    outputs = others.map(clerk => shown(clerk))
+    expect outputs.map(output => station_in(output)) == ["NR01", "GA02", "GA01", "AS01"]
+    expect cells(outputs[3], "held_by tries note") == ["Kwame|2|Efua: phone off"]
+  })
+}
+
+test "a station stays listed while it rests, for 15 minutes" {
+  with_evening(_ => {
+    expect takes("Efua") == "AS01" and run_command(release_as01).exit_code == 0
+    wait(3s)
+    expect others.map(clerk => takes(clerk)) == ["NR01", "GA02", "GA01", nothing]
+    settle()
+    expect listed("observer held_by tries note")[2] == "Yaw||1|Efua: phone off"
+    wait(14m + 49s)
+    expect takes("Efua", "--region Ashanti") == nothing
+    wait(2s)
+    expect takes("Efua", "--region Ashanti") == "AS01"
+  })
+}
+
+test "only its holder can release a station, and only for the 10 minutes that she holds it" {
+  with_roster(() => {
+    expect_refused(release_as01, "AS01")
+    worker = start_worker()
+    settle()
+    stop(worker)
+    expect takes("Kojo") == "GA01" and takes("EFUA") == "AS01"
+    expect_refused(release_as01.replace("Efua", "Kojo"), "AS01")
+    expect_refused(release_as01.replace("as01", "xx01"), "XX01")
+    expect run_command(release_as01.replace("phone off", " ")).exit_code == 2
+    expect run_command("{release_as01} --again-after 0s").exit_code == 2
+
+    wait(10m - 1s)
+    expect run_command(release_as01).exit_code == 0
+    expect_refused(release_as01, "AS01")
+    wait(2s)
+    expect_refused("release vote GA01 --clerk Kojo --note late", "GA01")
+  })
+}

@@ -5,7 +5,7 @@ import time
 import unicode
 import ./sheet { Count }
 
-type Length = Duration where it > 0s
+pub type Length = Duration where it > 0s
 
 // It keeps its length, and not its end, so that a clock that's set back can't stretch it.
 data Span { began: Moment, length: time.Seconds }
@@ -68,6 +68,22 @@ pub fn Book.hand_out(edit self, request: Request, work: Work, now: Moment) -> Te
   card.state = :held(Hold { clerk: request.clerk, span })
   card.tries += 1
   code
+}
+
+// Returns false if she doesn't hold the station.
+pub fn Book.release(
+  edit self,
+  code: Str,
+  clerk: Str,
+  note: Str,
+  rest: Length,
+  now: Moment,
+) -> Bool {
+  if not (@holder(code, now) is some(name) and is_same_name(name, clerk)) { return false }
+  edit card = @cards[code]
+  card.state = :resting(Span { began: now, length: rest })
+  card.note = "{clerk}: {note}"
+  true
 }
 
 fn Book.end_hold(edit self, clerk: Str) {

@@ -18,6 +18,7 @@ import ./worker { AlreadyRunning }
 type Command =
   | run(folder: cli.File, Run)                                       // work until stopped
   | hand_out(folder: cli.File, Take)                                 // get a station to call
+  | release(folder: cli.File, station: Text, Release)                // give a station back
   | confirm(folder: cli.File, station: Text, figures: Text, Signed)  // set a station's figures
   | exclude(folder: cli.File, station: Text, Signed)                 // leave a station out
 
@@ -30,21 +31,28 @@ data Run {
 }
 
 data Take {
-  clerk: Name,       // who will make the call
+  clerk: Words,      // who will make the call
   region: Text?,     // choose only from this region
   hold: Wait = 10m,  // how long the station is hers
 }
 
-data Signed {
-  clerk: Name,  // who made the call, for the journal
+data Release {
+  clerk: Words,             // who holds the station
+  note: Words,              // what the next clerk should know
+  again_after: Wait = 15m,  // how long the station rests
 }
 
-type Name = Text where not it.is_blank(), "can't be blank"
+data Signed {
+  clerk: Words,  // who made the call, for the journal
+}
+
+type Words = Text where not it.is_blank(), "can't be blank"
 type Wait = Duration where it > 0s, "must be more than 0s"
 
 Command is cli.Cli { hand_out as "take" }
 Run is cli.Cli { reports_due as "--reports-due TIME" }
 Take is cli.Cli { clerk as "--clerk NAME", region as "--region REGION" }
+Release is cli.Cli { clerk as "--clerk NAME", note as "--note TEXT" }
 Signed is cli.Cli { clerk as "--clerk NAME" }
 
 // Every text goes through the one loop that paces them.
@@ -81,6 +89,8 @@ fn perform(command: Command) {
       Folder { top: top.path() },
       Request { clerk: asked.clerk, region: asked.region, length: asked.hold },
     )
+    :release(top, station, given) =>
+      clerk.release(Folder { top: top.path() }, given.clerk, station, given.note, given.again_after)
     :confirm(top, station, figures, signed) =>
       clerk.submit(Folder { top: top.path() }, signed.clerk, station, :confirm(figures))
     :exclude(top, station, signed) =>
