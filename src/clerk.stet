@@ -62,7 +62,14 @@ pub fn submit(home: Folder, clerk: Str, station: Str, verdict: Verdict) {
 
   // The worker takes files in the order of their names.
   name = "{ruling.made.micros()}-{codec.hex(Random.bytes(8))}.json"
-  io.make_folders(home.rulings())
-  io.save("{home.rulings()}/{name}", "{json.encode(ruling)}\n")
-  Console.print("The ruling on {station.upper_ascii()} is saved for the worker.")
+  code = station.upper_ascii()
+
+  // The book is saved after the ruling, so a crash can't clear a station that has none.
+  home.change_book((edit book, now) => {
+    book.clear(code, clerk, now)
+    io.make_folders(home.rulings())
+    io.save("{home.rulings()}/{name}", "{json.encode(ruling)}\n")
+  })
+
+  Console.print("The ruling on {code} is saved for the worker.")
 }

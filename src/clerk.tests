@@ -240,3 +240,37 @@ test "only its holder can release a station, and only for the 10 minutes that sh
     expect_refused("release vote GA01 --clerk Kojo --note late", "GA01")
   })
 }
+
+const confirm_as01 = "confirm vote AS01 \"{posted}\" --clerk Kojo"
+
+test "a ruling clears a rest, the tries and the note, but a spell off the list doesn't" {
+  ruling = each(confirm_as01, "exclude vote as01 --clerk Kojo")
+  with_evening(_ => {
+    expect takes("Efua") == "AS01" and run_command(release_as01).exit_code == 0
+    send(yaw, "AS01 {posted}")
+    settle()
+    expect not listed("station").has("AS01") and takes("Efua") == "NR01"
+    send(yaw, "AS01 {wrong_sum}")
+    settle()
+    expect_refused(confirm_as01.replace("221", "222"), "TOTAL is 222")
+    expect listed("station tries note")[2] == "AS01|1|Efua: phone off"
+
+    expect run_command(ruling).exit_code == 0
+    settle()
+    send(yaw, "AS01 {wrong_sum}")
+    settle()
+    expect listed("station tries note")[2] == "AS01|0|"
+      and takes("Kojo", "--region Ashanti") == "AS01"
+  })
+}
+
+test "only its holder can rule on a station that's held" {
+  ruling = each(confirm_as01, "exclude vote as01 --clerk Kojo")
+  with_evening(_ => {
+    expect takes("Efua") == "AS01"
+    expect_refused(ruling, "Efua holds AS01")
+    expect scenarios.count_writes_containing("Kojo") == 0
+    expect run_command(ruling.replace("Kojo", "EFUA")).exit_code == 0
+    expect_refused(release_as01, "AS01")
+  })
+}

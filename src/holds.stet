@@ -31,6 +31,8 @@ pub data Work { stations: List<Listed>, waiting: Set<Text> }
 
 pub data Request { clerk: Text, region: Text?, length: Length }
 
+pub data HeldByOther { code: Text, clerk: Text }
+
 pub fn is_same_name(one: Str, other: Str) -> Bool {
   unicode.name_key(one) == unicode.name_key(other)
 }
@@ -84,6 +86,15 @@ pub fn Book.release(
   card.state = :resting(Span { began: now, length: rest })
   card.note = "{clerk}: {note}"
   true
+}
+
+// Forgets a station that the clerk rules on, unless another holds it.
+pub fn Book.clear(edit self, code: Str, clerk: Str, now: Moment) {
+  if @holder(code, now) is some(name) and not is_same_name(name, clerk) {
+    fail HeldByOther { code, clerk: name }
+  }
+
+  @cards.swap_remove(code)
 }
 
 fn Book.end_hold(edit self, clerk: Str) {

@@ -7,7 +7,7 @@ import ./clerk { Refused }
 import ./election { BadRoster }
 import ./folder { DamagedFile, Folder }
 import ./gateway { Gateway }
-import ./holds { Request }
+import ./holds { HeldByOther, Request }
 import ./journal { Damaged }
 import ./query { Timing }
 import ./rulings { BadRuling }
@@ -104,6 +104,7 @@ fn main() -> u8 {
     message: Text = match e {
       BadRoster(bad) => "{bad.file}: {bad.reason}"
       BadRuling(bad) => "{bad.reason}, so nothing was saved"
+      HeldByOther(held) => "{held.clerk} holds {held.code}, so nothing was saved"
       Damaged(bad) => "the journal is damaged at {bad.file}: {bad.reason}"
       DamagedFile(bad) => "{bad.name} is damaged: {bad.reason}"
       Refused(refused) => "{refused.reason}"
