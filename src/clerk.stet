@@ -8,6 +8,7 @@ import ./events { Ruling, Verdict }
 import ./folder { DamagedFile, Folder }
 import ./holds { Listed, Request, Work }
 import ./rulings { BadRuling }
+import ./spool
 import ./wording
 
 pub data Refused { reason: Text }
@@ -20,14 +21,29 @@ pub fn hand_out(home: Folder, request: Request) {
   }
 
   rows = home.change_book((edit book, now) => {
+    // These come first, since a ruling that's gone by now is one that the list shows.
+    waiting = ruled_stations(home)
     list = read_list(home)
-    work = Work { stations: calls.stations_in(list, roster), waiting: Set() }
+    work = Work { stations: calls.stations_in(list, roster), waiting }
     book.hand_out(request, work, now).map(code => calls.excerpt(list, code, book, now))
   }) catch csv.ParseError(e) {
     fail DamagedFile { name: "calls.csv", reason: "{e}" }
   }
 
   io.write_stdout(rows else "No station to call.\n")
+}
+
+// Returns the code of each station that has a ruling waiting.
+fn ruled_stations(home: Folder) -> Set<Text> {
+  found = spool.peek(home.rulings(), events.read_ruling) catch io.Error { reason: :missing, .. } {
+    return Set()
+  }
+
+  Set.of(found.filter_map(event => if event is :ruling(ruling) {
+    ruling.station.upper_ascii()
+  } else {
+    none
+  }))
 }
 
 fn read_list(home: Folder) -> Text {

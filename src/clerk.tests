@@ -1,12 +1,13 @@
 // The clerks' commands, run through the real main beside a worker.
 import csv
 import json
+import sim
 import time
 import server/scenarios {
   CommandResult, FakeResponse, HostProcess, PeerRequest, Peers, peer_address, read_file,
   run_command, start_command, wait, write_file,
 }
-import ./events { Sms }
+import ./events { Ruling, Sms }
 import ./main
 import ./sample { ama, esi, kofi, yaw }
 
@@ -40,6 +41,7 @@ const observers = """
   """
 
 const posted = "ADO 120 BOA 98 REJ 3 TOTAL 221"
+const swapped = "ADO 98 BOA 120 REJ 3 TOTAL 221"
 const wrong_sum = "ADO 120 BOA 98 REJ 3 TOTAL 222"
 
 const heading = "station,region,observer,phone,reason,problem,last_good_report,other_reports,standing,held_by,tries,note"
@@ -96,6 +98,12 @@ fn cells(file: Str, wanted: Str) -> List<Text> {
 
 fn listed(wanted: Str) -> List<Text> {
   cells(read_file("vote/calls.csv") else panic("the worker has started"), wanted)
+}
+
+fn national() -> Text {
+  totals = read_file("vote/totals.csv") else panic("the worker has started")
+  cells(totals, "accepted incomplete disputed excluded silent ADO BOA rejected ballots").last()
+    else ""
 }
 
 // Returns what `take` prints.
@@ -272,5 +280,85 @@ test "only its holder can rule on a station that's held" {
     expect scenarios.count_writes_containing("Kojo") == 0
     expect run_command(ruling.replace("Kojo", "EFUA")).exit_code == 0
     expect_refused(release_as01, "AS01")
+  })
+}
+
+const in_ashanti = "--region Ashanti"
+
+test "a station passes from clerk to clerk, and comes back after a ruling only if it's listed" {
+  with_evening(worker => {
+    expect takes("Efua", "--hold 3s") == "AS01"
+    expect_refused(confirm_as01, "Efua")
+    expect scenarios.count_writes_containing("Kojo") == 0
+    wait(4s)
+    expect cells(shown("Kojo", in_ashanti), "station tries") == ["AS01|2"]
+    expect_refused("exclude vote AS01 --clerk Efua", "Kojo")
+    expect_refused(release_as01, "AS01")
+    expect run_command(confirm_as01).exit_code == 0
+    expect scenarios.consistently(7s, () => takes("Abena", in_ashanti) == nothing)
+
+    send(yaw, "AS01 {swapped}")
+    settle()
+    expect listed("observer reason standing tries held_by")[2] == "Yaw|conflict|accepted|0|"
+    expect takes("Abena", in_ashanti) == "AS01"
+    stop(worker)
+    expect national() == "2|1|0|0|2|240|196|6|442"
+  })
+}
+
+test "a ruling keeps its station back only while it waits, whatever the worker makes of it" {
+  failing = Ruling {
+    station: "as01",
+    verdict: :confirm(wrong_sum),
+    clerk: "Kojo",
+    made: Moment.epoch(),
+  }
+
+  outdated = Ruling { ..failing, verdict: :exclude, made: Moment.epoch() - 1s }
+  with_evening(first => {
+    stop(first)
+    for ruling in [failing, outdated] {
+      write_file("vote/rulings/mended", "{json.encode(ruling)}\n?")
+      wait(1h)
+      expect takes("Efua", in_ashanti) == nothing
+      worker = start_worker()
+      wait(1s)
+      expect cells(shown("Efua", in_ashanti), "station standing") == ["AS01|disputed"]
+      stop(worker)
+    }
+  })
+}
+
+test "wherever the worker dies as it takes a ruling, its station isn't handed out again" {
+  with_evening(worker => {
+    stop(worker)
+    expect run_command(confirm_as01).exit_code == 0
+    simulate(only: [:crash, :power_loss], () => {
+      shaken = start_worker()
+      wait(2s)
+      shaken.signal(:kill)
+    })
+
+    expect takes("Abena", in_ashanti) == nothing
+  })
+}
+
+test "wherever a take is held up, it doesn't miss a ruling that the worker takes meanwhile" {
+  operation = each(1..=80)
+  with_evening(worker => {
+    stop(worker)
+    expect run_command(confirm_as01).exit_code == 0
+    (taken, meanwhile) = sim.pause_at_file_operation(
+      operation,
+      1m,
+      () => takes("Abena", in_ashanti),
+      _ => {
+        _ = start_worker()
+        wait(2s)
+      },
+    )
+
+    expect taken == nothing
+    if operation == 80 { expect meanwhile is none }  // So no operation was left out.
   })
 }

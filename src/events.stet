@@ -27,3 +27,6 @@ pub Sms is Json
 pub Ruling is Json
 pub Event is Json { tag = :member("type") }
 pub Batch is Json { is_saved = true }
+
+// Reads a line of a file in rulings/.
+pub fn read_ruling(line: Str) -> Event? { :ruling(try json.try_decode<Ruling>(line)) }

@@ -16,10 +16,7 @@ pub fn drain<E>(
   read_line: fn(Str) -> Event?,
   record: fn(List<Event>) fails E,
 ) {
-  // A name with a leading dot is a file that's still being written.
-  waiting =
-    io.list(folder).filter(entry => entry.stat.kind is :file and not entry.name.starts_with("."))
-  for group in waiting.chunks(files_per_batch) {
+  for group in waiting_files(folder).chunks(files_per_batch) {
     var found = List<Event>(), is_clean = List<Bool>()
     for entry in group {
       is_clean.push(read_file("{folder}/{entry.name}", read_line, edit found))
@@ -36,6 +33,21 @@ pub fn drain<E>(
       }
     }
   }
+}
+
+// Returns the events that are waiting, and leaves them there.
+pub fn peek(folder: Path, read_line: fn(Str) -> Event?) -> List<Event> {
+  var found = List<Event>()
+  for entry in waiting_files(folder) {
+    _ = read_file("{folder}/{entry.name}", read_line, edit found)
+  }
+
+  found
+}
+
+// A name with a leading dot is a file that's still being written.
+fn waiting_files(folder: Path) -> List<io.Entry> {
+  io.list(folder).filter(entry => entry.stat.kind is :file and not entry.name.starts_with("."))
 }
 
 // Adds the file's good lines to `found`, and returns whether those were all of them.

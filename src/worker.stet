@@ -5,7 +5,7 @@ import semaphore
 import tasks
 import time
 import ./calls
-import ./events { Attempt, Batch, Event, Ruling, Sms }
+import ./events { Attempt, Batch, Event, Sms }
 import ./folder { Folder }
 import ./gateway { Gateway }
 import ./holds { Book }
@@ -29,6 +29,9 @@ shared port Desk = State { next_batch, apply, next_question, pause_left, totals,
 
 // Batches are saved one at a time, so that the journal has them in the order that they're applied.
 shared port JournalTurn = semaphore.Semaphore
+
+// So is the call list, so that an older one never replaces a newer one.
+shared port ListTurn = semaphore.Semaphore
 
 fn State.next_batch(self) -> Int { @batches + 1 }
 
@@ -57,7 +60,9 @@ pub fn run(home: Folder, channel: Gateway, options: Options) {
     fail e
   }
 
-  with Desk = take state, JournalTurn = semaphore.Semaphore.new(1) {
+  with Desk = take state,
+      JournalTurn = semaphore.Semaphore.new(1),
+      ListTurn = semaphore.Semaphore.new(1) {
     _ = tasks.all(
       () => repeat(poll_every, () => take_texts(home)),
       () => repeat(poll_every, () => take_rulings(home)),
@@ -121,10 +126,13 @@ fn take_texts(home: Folder) {
 fn read_sms(line: Str) -> Event? { :text(try json.try_decode<Sms>(line)) }
 
 fn take_rulings(home: Folder) {
-  spool.drain(home.rulings(), home.rejected(), read_ruling, found => record(home, found))
-}
+  spool.drain(home.rulings(), home.rejected(), events.read_ruling, found => {
+    record(home, found)
 
-fn read_ruling(line: Str) -> Event? { :ruling(try json.try_decode<Ruling>(line)) }
+    // A ruling's file is what keeps its station from the clerks, so it stays until this is saved.
+    publish_calls(home)
+  })
+}
 
 fn ask_questions(home: Folder, channel: Gateway, gap: Duration) {
   // Each text follows a rest of its own, of at least the gap and what the last reply asked for.
@@ -174,8 +182,10 @@ fn ask(home: Folder, channel: Gateway, question: Question) -> Duration {
 }
 
 fn publish_calls(home: Folder) {
-  book = home.read_book()
-  io.save(home.calls(), Desk.call_list(book, Clock.now()))
+  semaphore.with_permit(ListTurn, () => {
+    book = home.read_book()
+    io.save(home.calls(), Desk.call_list(book, Clock.now()))
+  })
 }
 
 fn publish_totals(home: Folder) {
