@@ -362,3 +362,27 @@ test "wherever a take is held up, it doesn't miss a ruling that the worker takes
     if operation == 80 { expect meanwhile is none }  // So no operation was left out.
   })
 }
+
+test "a clock that's set back neither ends a hold or a rest, nor stretches it by a day" {
+  is_released = each(false, true)
+  with_evening(worker => {
+    stop(worker)
+    expect takes("Efua", "--hold 15m") == "AS01"
+    if is_released { expect run_command(release_as01).exit_code == 0 }
+    scenarios.move_clock(-24h)
+    expect takes("Kojo", in_ashanti) == nothing
+    wait(15m - 1s)
+    expect takes("Kojo", in_ashanti) == nothing
+    wait(1s)
+    expect takes("Kojo", in_ashanti) == "AS01"
+  })
+}
+
+test "a hold can last an instant, or beyond the year 9999" {
+  (length, next) = each(("1us", "AS01"), ("100000000h", nothing))
+  with_evening(_ => {
+    expect takes("Efua", "--hold {length}") == "AS01"
+    wait(1h)
+    expect takes("Kojo", in_ashanti) == next
+  })
+}

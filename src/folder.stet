@@ -37,7 +37,9 @@ pub fn Folder.change_book<R: Owned, E>(self, change: fn(edit Book, Moment) -> R 
   // Any user can lock a folder, and it leaves nothing behind.
   _turn = io.lock("{@top}/")
   var book = @read_book()
-  outcome = change(edit book, Clock.now())
+  now = Clock.now()
+  book.catch_up(now)
+  outcome = change(edit book, now)
   io.save(@holds(), "{json.encode(book)}\n")
   outcome
 }

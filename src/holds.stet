@@ -39,6 +39,8 @@ pub fn is_same_name(one: Str, other: Str) -> Bool {
 
 fn Span.is_over(self, now: Moment) -> Bool { now - @began >= @length }
 
+fn Span.as_of(self, now: Moment) -> Span { Span { ..self, began: min(@began, now) } }
+
 pub fn Book.new() -> Book { Book {} }
 
 pub fn Book.holder(self, code: Str, now: Moment) -> Text? {
@@ -52,6 +54,20 @@ pub fn Book.note(self, code: Str) -> Text { @cards.get(code)?.note else "" }
 
 fn Book.is_resting(self, code: Str, now: Moment) -> Bool {
   @cards.get(code)?.state is some(:resting(span)) and not span.is_over(now)
+}
+
+// Drops the holds and rests that have run out, so that a clock that's set back can't revive them.
+// If it has been, those that seem to begin in the future begin again now.
+pub fn Book.catch_up(edit self, now: Moment) {
+  for _, edit card in @cards { card.state = card.state.as_of(now) }
+}
+
+fn State.as_of(self, now: Moment) -> State {
+  match self {
+    :held(hold) if not hold.span.is_over(now) => :held(Hold { ..hold, span: hold.span.as_of(now) })
+    :resting(span) if not span.is_over(now) => :resting(span.as_of(now))
+    :held(_) | :resting(_) | :free => :free
+  }
 }
 
 // Returns the code of the station that the clerk now holds, if there's one to call.
