@@ -62,12 +62,12 @@ pub fn stations_in(file: Str, roster: Election) -> List<Listed> {
   found
 }
 
-// Returns the heading and one station's rows from such a file, with the book as it is now.
-pub fn excerpt(file: Str, code: Str, book: Book, now: Moment) -> Text {
+// Returns the heading and one station's rows from such a file, with fresh cells from the book.
+pub fn excerpt(file: Str, code: Str, from_book: [Text]) -> Text {
   var out = start_file(), reader = csv.named_reader(file, ',')
   while reader.next() {
     if cell(reader, "station") != code { continue }
-    out.write_row(call_headings.map(heading => cell(reader, heading)) + book_cells(book, code, now))
+    out.write_row(call_headings.map(heading => cell(reader, heading)) + from_book)
   }
 
   out.take_text()
@@ -84,7 +84,7 @@ fn start_file() -> csv.Writer {
   out
 }
 
-fn book_cells(book: Book, code: Str, now: Moment) -> List<Text> {
+pub fn book_cells(book: Book, code: Str, now: Moment) -> List<Text> {
   [book.holder(code, now) else "", "{book.tries(code)}", book.note(code)]
 }
 

@@ -53,7 +53,7 @@ test "a station's rows are read back just as they're listed, whatever is in thei
   timing = query.Timing { part_wait: 3m, escalate_after: 30m, reports_due: minute(0) }
 
   file = render(Tally(roster, timing), Book(), minute(0))
-  expect excerpt(file, code, Book(), minute(0)) == file
+  expect excerpt(file, code, book_cells(Book(), code, minute(0))) == file
   expect stations_in(file, roster)
     == [Listed { code, region: roster.regions[0], is_settled: false, registered: 5 }]
 }

@@ -4,6 +4,7 @@ import csv
 import io
 import json
 import ./calls
+import ./election { Election }
 import ./events { Ruling, Verdict }
 import ./folder { DamagedFile, Folder }
 import ./holds { Listed, Request, Work }
@@ -20,17 +21,26 @@ pub fn hand_out(home: Folder, request: Request) {
     fail Refused { reason: "there's no region {wanted}" }
   }
 
-  rows = home.change_book((edit book, now) => {
-    // These come first, since a ruling that's gone by now is one that the list shows.
-    waiting = ruled_stations(home)
-    list = read_list(home)
-    work = Work { stations: calls.stations_in(list, roster), waiting }
-    book.hand_out(request, work, now).map(code => calls.excerpt(list, code, book, now))
-  }) catch csv.ParseError(e) {
+  rows = take_station(home, roster, request) catch csv.ParseError(e) {
     fail DamagedFile { name: "calls.csv", reason: "{e}" }
   }
 
   io.write_stdout(rows else "No station to call.\n")
+}
+
+// Returns the rows of the station that she now holds.
+fn take_station(home: Folder, roster: Election, request: Request) -> Text? {
+  (file, taken, from_book) = try home.change_book((edit book, now) => {
+    // These come first, since a ruling that's gone by now is one that the list shows.
+    waiting = ruled_stations(home)
+    list = read_list(home)
+    work = Work { stations: calls.stations_in(list, roster), waiting }
+    code = book.hand_out(request, work, now) else return none
+    (list, code, calls.book_cells(book, code, now))
+  })
+
+  // This reads the whole list again, so the other clerks shouldn't wait for it.
+  calls.excerpt(file, taken, from_book)
 }
 
 // Returns the code of each station that has a ruling waiting.

@@ -3,9 +3,6 @@
 import io
 import ./events { Event }
 
-// In a flood, this many files share one save to the journal.
-const files_per_batch = 500
-
 // An editor may begin a file with this.
 const byte_order_mark = "\u{feff}"
 
@@ -13,6 +10,7 @@ const byte_order_mark = "\u{feff}"
 pub fn drain<E>(
   folder: Path,
   rejected: Path,
+  files_per_batch: Int,
   read_line: fn(Str) -> Event?,
   record: fn(List<Event>) fails E,
 ) {

@@ -13,7 +13,7 @@ fn read_good(line: Str) -> Event? {
 // Returns the size of each batch.
 fn drained() -> List<Int> {
   var sizes = List<Int>()
-  drain("inbox", "rejected", read_good, found => sizes.push(found.size))
+  drain("inbox", "rejected", 500, read_good, found => sizes.push(found.size))
   sizes
 }
 
@@ -31,7 +31,13 @@ test "a file with a bad line is kept, and its good lines still count" {
 
 test "a file stays until its events are recorded" {
   Fs.files["inbox/a"] = "good".bytes
-  expect drain("inbox", "rejected", read_good, _ => fail JournalIsFull {}) fails JournalIsFull {}
+  expect drain(
+    "inbox",
+    "rejected",
+    500,
+    read_good,
+    _ => fail JournalIsFull {},
+  ) fails JournalIsFull {}
   expect drained() == [1]
 }
 

@@ -23,6 +23,11 @@ pub data AlreadyRunning {}
 const poll_every = 1s
 const list_calls_every = 5s
 
+// In a flood, this many files share one save to the journal. The whole call list is saved after
+// each batch of rulings, so those are larger.
+const text_files_per_batch = 500
+const ruling_files_per_batch = 10_000
+
 type State { count: Tally, batches: Int = 0 }
 
 shared port Desk = State { next_batch, apply, next_question, pause_left, totals, call_list }
@@ -120,18 +125,30 @@ fn log_troubles(batch: Batch, outcomes: [Outcome]) {
 }
 
 fn take_texts(home: Folder) {
-  spool.drain(home.inbox(), home.rejected(), read_sms, found => record(home, found))
+  spool.drain(
+    home.inbox(),
+    home.rejected(),
+    text_files_per_batch,
+    read_sms,
+    found => record(home, found),
+  )
 }
 
 fn read_sms(line: Str) -> Event? { :text(try json.try_decode<Sms>(line)) }
 
 fn take_rulings(home: Folder) {
-  spool.drain(home.rulings(), home.rejected(), events.read_ruling, found => {
-    record(home, found)
+  spool.drain(
+    home.rulings(),
+    home.rejected(),
+    ruling_files_per_batch,
+    events.read_ruling,
+    found => {
+      record(home, found)
 
-    // A ruling's file is what keeps its station from the clerks, so it stays until this is saved.
-    publish_calls(home)
-  })
+      // A ruling's file is what keeps its station from the clerks, so it stays until this is saved.
+      publish_calls(home)
+    },
+  )
 }
 
 fn ask_questions(home: Folder, channel: Gateway, gap: Duration) {
