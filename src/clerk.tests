@@ -2,6 +2,7 @@
 import csv
 import json
 import sim
+import tasks
 import time
 import server/scenarios {
   CommandResult, FakeResponse, HostProcess, PeerRequest, Peers, peer_address, read_file,
@@ -384,5 +385,94 @@ test "a hold can last an instant, or beyond the year 9999" {
     expect takes("Efua", "--hold {length}") == "AS01"
     wait(1h)
     expect takes("Kojo", in_ashanti) == next
+  })
+}
+
+// Starts that many takes at once, and returns the clerk who was shown each station.
+fn race(clerks: Int, meanwhile: fn()) -> Map<Text, Text> {
+  running = List.filled_by(clerks, at => start_command("take vote --clerk clerk{at}"))
+  meanwhile()
+  var winners = Map<Text, Text>()
+  for at, process in running {
+    expect process.wait_for_exit(10m) == 0
+    station = station_in(process.stdout())
+    if station == nothing { continue }
+    expect not winners.has(station)
+    winners[station] = "clerk{at}"
+  }
+
+  winners
+}
+
+test "forty clerks take at once while the worker is killed and started again" {
+  with_evening(first => {
+    stop(first)
+    before = national()
+    second = start_worker()
+    settle()
+    var third = second
+    winners = race(40, () => {
+      second.signal(:kill)
+      _ = second.wait_for_exit(1m)
+      third = start_worker()
+    })
+
+    settle()
+    expect winners.size == 4
+    expect listed("station held_by tries")
+      == ["GA01", "GA02", "AS01", "NR01"].map(code => "{code}|{winners[code]}|1")
+    stop(third)
+    expect national() == before
+  })
+}
+
+test "however their steps interleave, clerks get different stations" {
+  with_evening(worker => {
+    stop(worker)
+    winners = simulate(only: [], () => race(3, () => {}))
+    expect winners.keys().sorted() == ["AS01", "GA02", "NR01"]
+  })
+}
+
+test "a take and another clerk's ruling never both get the station" {
+  with_evening(_ => {
+    (taken, ruled) = simulate(
+      only: [],
+      () => tasks.all(() => takes("Efua", in_ashanti), () => run_command(confirm_as01)),
+    )
+    expect (taken, ruled.exit_code) is ("AS01", 1) | ("No station to call.", 0)
+  })
+}
+
+test "whatever fails during a take, no station that a clerk was shown goes to another" {
+  with_evening(worker => {
+    stop(worker)
+    expect takes("Kojo") == "AS01"
+    shaken = simulate(except: [:clock_jump], () => run_command("take vote --clerk Efua --hold 24h"))
+    scenarios.power_loss()
+    next = takes("Abena", "--region Northern")
+    if shaken.exit_code == 0 {
+      expect station_in(shaken.stdout) == "NR01" and next == nothing
+    }
+
+    expect takes("Akua", in_ashanti) == nothing
+  })
+}
+
+test "whatever fails during a ruling, its station's tries are cleared only if it's saved" {
+  with_evening(worker => {
+    stop(worker)
+    expect takes("Kojo") == "AS01"
+    shaken = simulate(() => run_command(confirm_as01))
+    scenarios.power_loss()
+    restarted = start_worker()
+    settle()
+    is_ruled = not listed("station").has("AS01")
+    send(yaw, "AS01 {wrong_sum}")
+    settle()
+    stop(restarted)
+    is_cleared = listed("station tries").has("AS01|0")
+    if is_cleared { expect is_ruled }
+    if shaken.exit_code == 0 { expect is_cleared }
   })
 }
