@@ -34,6 +34,9 @@ pub fn Folder.read_book(self) -> Book {
 // Clerks' commands take turns here, so each sees all that finished before it. If `change` fails,
 // the book stays as it was. Print afterward, or a stuck terminal would hold up every clerk.
 pub fn Folder.change_book<R: Owned, E>(self, change: fn(edit Book, Moment) -> R fails E) -> R {
+  claim before Folder.read_book(_) { io.lock returned _ }
+  claim if succeeds { io.save returned _ }
+
   // Any user can lock a folder, and it leaves nothing behind.
   _turn = io.lock("{@top}/")
   var book = @read_book()
