@@ -130,6 +130,8 @@ fn list(count: Tally, now: Moment) -> List<Call> {
   var calls = List<Call>()
   for station, team in count.teams {
     invariant every call in calls { has_cause(count, call, now) }
+
+    // Everyone who's owed a call at an earlier station has one.
     invariant every at, observer in count.election.observers {
       if observer.station < station and is_owed_a_call(count, at, now) {
         calls.any(call => call.observer == at)
