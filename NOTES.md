@@ -1,7 +1,7 @@
 # Notes
 
 ## Open questions
-- Should `take` with an unknown region fail even while the clerk's own station is still listed? The ticket says both that she's shown it "whatever region she gives" and that an unknown region fails. For now it fails, and her hold isn't started afresh.
+- Should an observer stay listed if she was texted for a missing part before her problem became covered? The ticket says that a covered problem isn't listed, whichever came first. But rule 5 says that an unanswered question always reaches the clerks, and the ticket doesn't name that rule. For now rule 5 holds: she's listed as `unanswered` when she's overdue, in older folders too. To drop those rows, rule 5 needs an exception.
 
 ## Rules that must always hold
 1. My station counts once, with one version of its figures, or not at all.
@@ -22,6 +22,9 @@
 12. No two clerks ever hold one station at once, whatever crashes or restarts.
 13. Only a hold, a rest or a waiting ruling keeps a listed station from the clerks.
 14. Taking or releasing a station never removes a row or changes a total.
+15. If my parts differ in any figure from what counts, my problem isn't covered, and I'm chased as
+    for any other.
+16. Whether a problem is covered never changes a total or a station's standing.
 
 ## Other rules
 - A station stays in the totals while a correction to it is chased. A good report stands until its sender replaces it with another good one, or a clerk rules.
@@ -43,18 +46,22 @@
 - Otherwise a part joins those that are held, and replaces any earlier copy. Once all the parts are in and readable they're used up, so a correction needs all of them again. A spare copy of a good report's part raises no question.
 - A correction isn't chased if only its unchanged parts arrive. They look like spare copies, so the old figures stand.
 - If a resend's first part completes a good report, and the rest is wrong, the one that it completed stays the last good report, though it may mix two attempts.
-- A ruling comes between the parts of a report. It settles those that were already in, so they're asked for again. Rules 8 and 10 are about the texts that no ruling has settled.
-- A held-up text is read where it was sent, even between two parts. If it keeps them from joining, their report is undone, and she's asked for what's missing.
-- A missing part is asked for after `--part-wait`, and any other mistake at once. The oldest question goes first, and a failed one waits 30 s.
+- A ruling comes between the parts of a report. It settles those that were already in, so they're missing again. Rules 8 and 10 are about the texts that no ruling has settled.
+- A held-up text is read where it was sent, even between two parts. If it keeps them from joining, their report is undone, and her problem is what's missing.
+- A problem is *covered* while it's that parts are missing, she has no good report, her station is `accepted`, and each figure in her parts is the one that counts. She isn't texted about it then, or listed for it, except under rule 5. Once it stops being covered, it's chased with no fresh wait.
+- Her parts, for that, are all that could still be joined into a report, including the start of a resend that also completed an older one. A part with no figures differs in none. Parts that were replaced, used up or settled by a ruling aren't compared.
+- A covered problem is an unanswered question only if the gateway sent the question about just those missing parts. It isn't one if that was undeliverable, or if she was asked about something else and her reply left this problem.
+- A missing part that isn't covered is asked for after `--part-wait`, and any other mistake at once. The oldest question goes first, and a failed one waits 30 s.
 - A Retry-After of more than a day is taken as a day.
 - After a restart, the first question waits for the gap or what's left of Retry-After, whichever is longer. A clock that was set back can't make that longer than the gateway asked for.
 - An observer has one open question at a time. The mistake that she was last asked about gets no new text, even if it comes again in parts, and a correction withdraws a question that hasn't gone out.
-- A problem goes to the clerks `--escalate-after` its first bad text arrived, whether or not a question went out. It goes at once if it's undeliverable, or would need a fourth question. It's also listed while a clock that was set back shows a time before that text's arrival.
+- A problem that isn't covered goes to the clerks `--escalate-after` its first bad text arrived, whether or not a question went out. It goes at once if it's undeliverable, or would need a fourth question. It's also listed while a clock that was set back shows a time before that text's arrival.
 - A conflict between reports lists all of the station's observers for a call, and ends when they agree or a clerk rules.
 - A ruling replaces any earlier one, and settles every text about its station that the worker had taken in when it was made.
 - A ruling that's older than the one in force is logged and ignored. But any ruling replaces one that's dated in the future.
 - A ruling whose figures fail the checks is logged, but it replaces earlier ones and settles texts as any other does. One on an unknown station is logged and ignored.
 - A clerk holds one station at most. While it's listed, `take` shows it again and starts her hold afresh, for that command's `--hold`, with no new try. Once it isn't, `take` ends her hold, with no rest.
+- `take` with an unknown region fails even while the clerk's own station is listed, and her hold isn't started afresh.
 - A hold that has run out is nobody's. She can't release it, and taking that station again is a new try.
 - A clock that's set back doesn't end a hold or a rest. One that then seems to begin in the future begins again at the next clerk's command that succeeds.
 - Only `confirm` and `exclude` clear a station's tries and note. A ruling that's put in rulings/ by hand doesn't, and isn't refused for a hold.
