@@ -171,6 +171,16 @@ test "a clerk keeps her station until it leaves the list" {
   })
 }
 
+test "a mistyped region fails even while the clerk's own station is listed" {
+  with_roster(() => {
+    write_file("vote/stations.csv", "station,region,registered\nAS01,Ashanti,600\n")
+    write_file("vote/observers.csv", "phone,name,station\n0240000004,Yaw,AS01\n")
+    write_file("vote/calls.csv", "{heading}\nAS01,Ashanti,Yaw,024 000 0004,silent,,,,silent,,0,\n")
+    expect shown("Efua") == yaw_for_efua
+    expect_refused("take vote --clerk Efua --region Ashnti", "Ashnti")
+  })
+}
+
 test "take says why it can't" {
   with_roster(() => {
     expect_refused("take vote --clerk Efua", "no call list")
