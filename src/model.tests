@@ -156,7 +156,7 @@ fn Model.ask(edit self, delivery: Delivery, now: Moment) -> (Person, Trouble)? {
     .filter_map((person, page) => {
       open = try page.trouble
       is_due = open.delivery is :waiting and open.texts < 3 and open.due <= now
-      if is_due { (open.due, open.changed, Int(person)) } else { none }
+      if is_due and not @is_covered(person) { (open.due, open.changed, Int(person)) } else { none }
     })
     .min()
 
@@ -181,6 +181,21 @@ fn Model.counted(self, place: Place) -> Version? {
   if @ruled.has(place) { return @confirmed.get(place) }
   versions = @versions(place)
   if Set.of(versions).size == 1 { versions[0] } else { none }
+}
+
+fn Model.is_covered(self, person: Person) -> Bool {
+  page = @pages.get(person) else return false
+  trouble = page.trouble else return false
+  place = person.post else return false
+  counted = @counted(place) else return false
+  if page.report is not none or not trouble.mistake.starts_with("Still missing") { return false }
+  if page.top is some(part) and (part.ado, part.boa) != (counted.ado, counted.boa) { return false }
+  if page.bottom is some(part)
+      and (part.rejected, part.total) != (counted.rejected, counted.total) {
+    return false
+  }
+
+  true
 }
 
 type Status = accepted | incomplete | disputed | excluded | silent
@@ -361,6 +376,7 @@ table Lull    | length: Duration {
 type Step =
   | report(Person, Figures, in_parts: Bool)
   | report_again(Person, Figures, leftover: Figures)
+  | lose_part(Person, colleague: Person, Figures, is_top_lost: Bool)
   | report_on(Place, Person, Figures)
   | exchange(Person, List<(Message, Lull?, Delivery?)>)
   | confirm(Place, Figures)
@@ -378,6 +394,10 @@ fn Evening.play(edit self, step: Step) {
       @send(person, :bottom(leftover))
       @send(person, :top(figures))
       @send(person, :bottom(figures))
+    }
+    :lose_part(person, colleague, figures, is_top_lost) => {
+      @send(person, if is_top_lost { :bottom(figures) } else { :top(figures) })
+      @send(colleague, :whole(figures))
     }
     :report_on(place, person, figures) => @send(person, :whole(figures), place)
     :exchange(person, turns) => for (message, lull, delivery) in turns {

@@ -170,13 +170,23 @@ pub fn Tally.ruling_mistake(self, station: Size) -> Problem? {
   if @decisions.get(station)?.decision is some(:failing(mistake)) { mistake } else { none }
 }
 
-// Returns the question that has been due for longest.
+// Whether her problem is only that parts are missing, at a station that already counts on figures
+// that agree with the rest. It's worked out afresh each time, so her deadlines run on meanwhile.
+pub fn Tally.is_covered(self, observer: Size) -> Bool {
+  contact = @contacts[observer]
+  contact.query?.problem is some(:missing_parts(_, _))
+    and contact.thread.sheet() is none
+    and @standing_of(@election.observers[observer].station) is :accepted(counted)
+    and contact.thread.parts_agree_with(counted, @election.candidates)
+}
+
+// Returns the question that has been due for longest, of those whose problems aren't covered.
 pub fn Tally.next_question(self, now: Moment) -> Question? {
   var oldest: (Size, Query)? = none
   for at, contact in @contacts {
     open = contact.query else continue
     if oldest is some((_, best)) and (best.ask_at, best.id) <= (open.ask_at, open.id) { continue }
-    if open.is_due(now) { oldest = (at, open) }
+    if open.is_due(now) and not @is_covered(at) { oldest = (at, open) }
   }
 
   (at, due) = try oldest

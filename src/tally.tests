@@ -357,6 +357,66 @@ test "two questions that one ruling raises have keys of their own" {
   }
 }
 
+// Kofi's report counts, and Ama has sent these.
+fn beside_kofi(parts: [Str]) -> Tally {
+  var tally = tally_of(parts, each(false, true))
+  deliver(edit tally, 10, kofi, "GA01 ADO 120 BOA 98 REJ 3 TOTAL 221")
+  tally
+}
+
+test "a missing part isn't chased if the parts that are in agree with what counts" {
+  attempts: List<List<Str>> = [
+    [top],
+    [bottom],
+    ["1/2"],
+    ["3/3 total 221, rej 03", "1/3 BOA 98"],
+    ["1/2 ADO 121", top],
+    [top, bottom_wrong_sum, top],
+  ]
+  expect beside_kofi(each(attempts)).waiting_question() is none
+}
+
+test "a missing part is chased if any one figure differs from what counts" {
+  attempts: List<List<Str>> = [
+    ["1/2 ADO 121 BOA 98"],
+    ["1/2 ADO 120 BOA 120"],
+    ["1/2 ADO 120 ADO 98"],
+    ["2/2 REJ 4 TOTAL 221"],
+    ["2/2 REJ 3 TOTAL 3"],
+    ["1/3 ADO 120", "3/3 TOTAL 222"],
+    ["3/3 TOTAL 221", "2/3 BOA 89"],
+    [top, "1/2 ADO 121"],
+  ]
+  expect beside_kofi(each(attempts)).waiting_question() is some(text)
+    and text.contains("Still missing")
+}
+
+test "a part that differs is chased for as long as a resend could still use it" {
+  last = "3/3 REJ 3 TOTAL 221"
+  tally = beside_kofi(["2/3 BOA 98", last, "1/3 ADO 121", "2/3 BOA 98"])
+  expect tally.waiting_question() is some(text) and text.contains("Still missing 1/3, 3/3")
+}
+
+test "any other problem is chased, even if its figures agree with what counts" {
+  other = each("ADO 120 BOA 98", "1/2 ADO 120 BOA", "3/2 ADO 120", "2/2 ADO 120 {bottom[4..]}")
+  expect beside_kofi([top, other]).waiting_question() is some(text)
+    and not text.contains("Still missing")
+}
+
+test "a missing part is chased if she has a good report of her own" {
+  tally = beside_kofi([top, bottom, bottom_swapped, bottom])
+  expect tally.accepted() is not none
+  expect tally.waiting_question() is some(text) and text.contains("Still missing 1/2")
+}
+
+test "a covered problem holds up no question, and keeps its place in line" {
+  var tally = beside_kofi([top])
+  deliver(edit tally, 14, esi, "hello")
+  expect tally.next_question(minute(15))?.to == esi
+  deliver(edit tally, 15, kofi, good)
+  expect tally.next_question(minute(15))?.to == ama
+}
+
 table Version      | figures: Str                     | question: Str? {
   right            | "ADO 120,BOA 98,REJ 3,TOTAL 221" | none
   votes_swapped    | "ADO 98,BOA 120,REJ 3,TOTAL 221" | none

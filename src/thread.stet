@@ -49,6 +49,21 @@ pub fn Thread.sheet(self) -> Sheet? { (try @history.last()).draft.sheet }
 // What's wrong with the texts that were sent since then.
 pub fn Thread.problem(self) -> Problem? { (try @history.last()).draft.problem }
 
+// Whether the sheet has each figure in the parts that are waiting to be joined. Those in the run
+// count too, since the rest of it would bring them back.
+pub fn Thread.parts_agree_with(self, sheet: Sheet, candidates: [Text]) -> Bool {
+  latest = @history.last() else return true
+  known = report.figures_of(sheet, candidates)
+  are_within(latest.draft.parts, known) and are_within(latest.draft.run.parts, known)
+}
+
+fn are_within(parts: [Slot], known: [Figure]) -> Bool {
+  parts.all(part => {
+    some(:figures(found)) = part else return true
+    found.all(figure => known.has(figure))
+  })
+}
+
 // The date that a new text is read under. One that's dated far in the future is dated at its
 // arrival, or it would outrank every correction to it.
 pub fn Thread.date_for(self, sent: Moment, now: Moment) -> Moment {
