@@ -150,13 +150,20 @@ fn list(count: Tally, now: Moment) -> List<Call> {
       }
 
       prove count.election.observers[observer].station == station
-      chased = count.contacts[observer].query
+      chased = query_for_clerks(count, observer)
       reason = reason_to_call(has_conflict, is_late, chased, now, count.timing) else continue
       calls.push(Call { observer, reason })
     }
   }
 
   calls
+}
+
+// A covered problem is kept from the clerks, unless she was already texted about it. A question
+// that goes unanswered always reaches them.
+fn query_for_clerks(count: Tally, observer: Size) -> read Query? {
+  open = try count.contacts[observer].query
+  if open.delivery is :sent or not count.is_covered(observer) { open } else { none }
 }
 
 // Whether her station has a conflict or should have reported by now, or her problem couldn't be

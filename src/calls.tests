@@ -1,3 +1,4 @@
+import ./events { Attempt, Ruling }
 import ./sample { ama, deliver, empty_tally, kofi, minute, yaw }
 
 fn rows(count: Tally, at: Int) -> Text { render(count, Book(), minute(at)).lines()[1..].join("\n") }
@@ -56,4 +57,52 @@ test "a station's rows are read back just as they're listed, whatever is in thei
   expect excerpt(file, code, book_cells(Book(), code, minute(0))) == file
   expect stations_in(file, roster)
     == [Listed { code, region: roster.regions[0], is_settled: false, registered: 5 }]
+}
+
+const counted = "GA01 ADO 10 BOA 20 REJ 1 TOTAL 31"
+const agreeing_part = "GA01 1/2 ADO 10 BOA 20"
+
+fn ask_ama(edit count: Tally, at: Int, delivery: query.Delivery) {
+  question = count.next_question(minute(at)) else panic("she's due a question")
+  _ = count.apply(:attempt(Attempt { to: ama, question: question.id, delivery }), minute(at))
+}
+
+test "a covered problem is listed only if its question had already gone out" {
+  delivery = each(query.Delivery.all)
+  var count = empty_tally()
+  deliver(edit count, 0, ama, agreeing_part)
+  ask_ama(edit count, 3, delivery)
+  deliver(edit count, 4, kofi, counted)
+  expect rows(count, 29) == "" and count.next_question(minute(30)) is none
+  expect observers(count, 30) == if delivery is :sent { ["Ama unanswered"] } else { List() }
+}
+
+test "a reply that leaves only a covered problem ends the chase" {
+  var count = empty_tally()
+  deliver(edit count, 0, kofi, counted)
+  deliver(edit count, 0, ama, "GA01 ADO 10 BOA 2 REJ 1 TOTAL 31")
+  ask_ama(edit count, 0, :sent)
+  deliver(edit count, 1, ama, agreeing_part)
+  expect rows(count, 30) == "" and count.next_question(minute(30)) is none
+}
+
+test "a problem that stops being covered is chased by its first deadlines" {
+  var count = empty_tally()
+  deliver(edit count, 0, kofi, counted)
+  deliver(edit count, 0, ama, agreeing_part)
+  deliver(edit count, 2, kofi, "GA01 ADO 20 BOA 10 REJ 1 TOTAL 31")
+  expect count.next_question(minute(2)) is none and count.next_question(minute(3))?.to == ama
+  expect rows(count, 29) == "" and observers(count, 30) == ["Ama not_texted"]
+}
+
+test "a conflict's row still shows a covered problem" {
+  var count = empty_tally()
+  verdict = events.Verdict.confirm("ADO 10 BOA 20 REJ 1 TOTAL 31")
+  ruling = Ruling { station: "GA01", verdict, clerk: "Efua", made: minute(0) }
+  _ = count.apply(:ruling(ruling), minute(0))
+  deliver(edit count, 1, ama, agreeing_part)
+  deliver(edit count, 1, kofi, "GA01 ADO 20 BOA 10 REJ 1 TOTAL 31")
+  expect count.next_question(minute(30)) is none
+  expect rows(count, 1).lines()[0]
+    == "GA01,Greater Accra,Ama,024 000 0001,conflict,Still missing 2/2,,Kofi: ADO 20 BOA 10 REJ 1 TOTAL 31,accepted,,0,"
 }

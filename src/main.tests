@@ -637,3 +637,112 @@ test "a byte-order mark doesn't lose the first text or ruling of a file" {
     expect read_file("vote/{file}") is none and process.stderr() == ""
   })
 }
+
+const first_half = "1/2 ADO 120 BOA 98"
+
+const ask_for_second_half = Delivered {
+  to: ama,
+  text: "GA01: Still missing 2/2. Please send each missing part.",
+}
+
+fn start_chasing(part_wait: Str = "1s") -> HostProcess {
+  start_command("run vote --snapshot-every 1s --part-wait {part_wait} --escalate-after 1s")
+}
+
+fn while_chasing(part_wait: Str = "1s", scene: fn(HostProcess)) {
+  with_one_station(() => {
+    set_register(900)
+    scene(start_chasing(part_wait))
+  })
+}
+
+// Kofi's report counts, and Ama's first part agrees with it.
+fn with_covered_part(scene: fn(HostProcess)) {
+  while_chasing(process => {
+    send(kofi, posted)
+    send(ama, first_half)
+    expect national() == "120 98 3 221" and calls().is_empty() and Peers.times.is_empty()
+    scene(process)
+  })
+}
+
+fn expect_ama_chased(question: Delivered) {
+  expect Peers.delivered.values() == [question] and Peers.times.size == 1
+  expect calls() == ["Ama unanswered"]
+}
+
+test "a covered problem isn't chased, even after a kill" {
+  with_covered_part(process => {
+    process.signal(:kill)
+    _ = process.wait_for_exit(1m)
+    restarted = start_chasing()
+    wait(7s)
+    stop(restarted)
+    expect national() == "120 98 3 221" and calls().is_empty() and Peers.times.is_empty()
+  })
+}
+
+test "a part that differs is chased, and so is a short report with no part number" {
+  ask_for_figures = Delivered {
+    to: ama,
+    text: "GA01: No figure for REJ, TOTAL. Please resend the whole report, with any zeros.",
+  }
+
+  (text, question) =
+    each(("1/2 ADO 98 BOA 120", ask_for_second_half), ("ADO 120 BOA 98", ask_for_figures))
+  while_chasing(_ => {
+    send(kofi, posted)
+    send(ama, text)
+    expect_ama_chased(question)
+  })
+}
+
+test "a covered part is kept, and joined with the rest" {
+  with_covered_part(_ => {
+    send(ama, "2/2 REJ 4 TOTAL 222")
+    expect_disputed(900)
+    expect calls() == ["Kofi conflict", "Ama conflict"] and Peers.times.is_empty()
+  })
+}
+
+test "a missing part is chased once her colleague corrects his figures" {
+  with_covered_part(_ => {
+    send(kofi, swapped)
+    expect national() == "98 120 3 221"
+    expect_ama_chased(ask_for_second_half)
+  })
+}
+
+test "her row goes when a colleague's report covers her problem" {
+  while_chasing("1h", _ => {
+    send(ama, first_half)
+    expect calls() == ["Ama not_texted"]
+    send(kofi, posted)
+    expect calls().is_empty() and Peers.times.is_empty()
+  })
+}
+
+test "a question that had gone out before it was covered stays with the clerks" {
+  while_chasing(_ => {
+    send(ama, first_half)
+    send(kofi, posted)
+    expect_ama_chased(ask_for_second_half)
+  })
+}
+
+test "a clerk's figures cover a missing part" {
+  while_chasing(_ => {
+    confirm(posted)
+    send(ama, first_half)
+    expect national() == "120 98 3 221" and calls().is_empty() and Peers.times.is_empty()
+  })
+}
+
+test "a missing part is chased at a station that's excluded" {
+  while_chasing(_ => {
+    expect run_command("exclude vote GA01 --clerk Efua").exit_code == 0
+    wait(3s)
+    send(ama, first_half)
+    expect_ama_chased(ask_for_second_half)
+  })
+}

@@ -245,6 +245,8 @@ fn Model.call(self, person: Person, now: Moment) -> Map<Text, Text>? {
     "conflict"
   } else if @status(place) is :silent and now >= reports_due {
     "silent"
+  } else if @is_covered(person) and page.trouble?.delivery != :sent {
+    return none
   } else {
     try (try page.trouble).reason(now)
   }
