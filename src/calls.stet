@@ -167,13 +167,14 @@ fn query_for_clerks(count: Tally, observer: Size) -> read Query? {
 }
 
 // Whether her station has a conflict or should have reported by now, or her problem couldn't be
-// delivered or isn't known to be recent.
+// delivered or isn't known to be recent. One that's covered counts only if she was asked about it.
 spec fn is_owed_a_call(count: Tally, observer: Int, now: Moment) -> Bool {
   require 0 <= observer < count.contacts.size
 
   count.is_contested(count.election.observers[observer].station)
     or is_silent_too_long(count, count.election.observers[observer].station, now)
     or (count.contacts[observer].query is some(open)
+      and (open.delivery is :sent or not count.has_cover(observer))
       and (open.delivery is :refused
         or not (open.opened <= now < open.opened + count.timing.escalate_after)))
 }
@@ -188,6 +189,8 @@ spec fn has_cause(count: Tally, call: Call, now: Moment) -> Bool {
   if is_silent_too_long(count, observer.station, now) { return call.reason is :silent }
   call.reason is not :conflict | :silent
     and count.contacts[call.observer].thread.problem() is not none
+    and (count.contacts[call.observer].query?.delivery is some(:sent)
+      or not count.has_cover(call.observer))
 }
 
 fn reason_to_call(

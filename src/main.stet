@@ -3,6 +3,7 @@ import cli
 import io
 import sockets
 import system
+import ./calls
 import ./clerk { Refused }
 import ./election { BadRoster }
 import ./folder { DamagedFile, Folder }
@@ -60,6 +61,9 @@ claim never uses Gateway.send except [worker.ask_questions]
 
 // The tally changes only as an event is journaled, or as the journal is replayed.
 claim never uses Tally.apply except [worker.record, worker.start_up]
+
+// Whether a problem is covered decides only who's texted and who's listed.
+claim never uses Tally.is_covered except [Tally.next_question, calls.list]
 
 const shutdown_grace = 30s
 

@@ -166,6 +166,8 @@ fn only_count(figures: [Figure], label: Str) -> Count {
 }
 
 pub fn figures_of(sheet: Sheet, candidates: [Text]) -> List<Figure> {
+  claim every figure: Figure { result.has(figure) == shows(sheet, figure, candidates) }
+
   var figures = List<Figure>()
   for at, count in sheet.votes { figures.push(Figure { label: candidates[at], count }) }
   figures.push(Figure { label: rejected_label, count: sheet.rejected })

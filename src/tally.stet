@@ -173,6 +173,8 @@ pub fn Tally.ruling_mistake(self, station: Size) -> Problem? {
 // Whether her problem is only that parts are missing, at a station that already counts on figures
 // that agree with the rest. It's worked out afresh each time, so her deadlines run on meanwhile.
 pub fn Tally.is_covered(self, observer: Size) -> Bool {
+  claim result == @has_cover(observer)
+
   contact = @contacts[observer]
   contact.query?.problem is some(:missing_parts(_, _))
     and contact.thread.sheet() is none
@@ -182,8 +184,25 @@ pub fn Tally.is_covered(self, observer: Size) -> Bool {
 
 // Returns the question that has been due for longest, of those whose problems aren't covered.
 pub fn Tally.next_question(self, now: Moment) -> Question? {
+  // Only someone who's owed a question gets one, and there's one whenever anybody is owed it.
+  claim if result is some(question) {
+    any at, observer in @election.observers {
+      question.to == observer.phone.number and @is_owed_a_question(at, now)
+    }
+  }
+
+  claim if result is none {
+    every at in 0..@contacts.size { not @is_owed_a_question(at, now) }
+  }
+
   var oldest: (Size, Query)? = none
   for at, contact in @contacts {
+    invariant if oldest is some((chosen, _)) {
+      chosen < at and @is_owed_a_question(chosen, now)
+    } else {
+      every earlier in 0..at { not @is_owed_a_question(earlier, now) }
+    }
+
     open = contact.query else continue
     if oldest is some((_, best)) and (best.ask_at, best.id) <= (open.ask_at, open.id) { continue }
     if open.is_due(now) and not @is_covered(at) { oldest = (at, open) }

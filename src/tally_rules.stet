@@ -75,6 +75,24 @@ pub spec fn Tally.is_silent(self, station: Size) -> Bool {
   }
 }
 
+// Whether parts are missing, she has no good report, and her station counts the figures that she
+// has in so far.
+pub spec fn Tally.has_cover(self, observer: Int) -> Bool {
+  require 0 <= observer < @contacts.size
+
+  texts = @contacts[observer].thread
+  texts.problem() is some(:missing_parts(_, _))
+    and texts.sheet() is none
+    and @standing_of(@election.observers[observer].station) is :accepted(counted)
+    and texts.holds_only_from(counted, @election.candidates)
+}
+
+spec fn Tally.is_owed_a_question(self, observer: Int, now: Moment) -> Bool {
+  require 0 <= observer < @contacts.size
+
+  @contacts[observer].query is some(open) and open.is_due(now) and not @has_cover(observer)
+}
+
 // These two go by the roster, and not by the tally's teams.
 spec fn Tally.has_report(self, station: Int, sheet: Sheet) -> Bool {
   any at, observer in @election.observers {

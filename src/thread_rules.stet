@@ -98,6 +98,16 @@ spec fn Draft.holds(self, figure: Figure, form: Form) -> Bool {
     or (@sheet is some(sheet) and report.shows(sheet, figure, form.candidates))
 }
 
+// Whether the sheet shows every figure in the parts that could still be joined.
+pub spec fn Thread.holds_only_from(self, sheet: Sheet, candidates: [Text]) -> Bool {
+  latest = @history.last() else return true
+  every figure: Figure {
+    if is_among(figure, latest.draft.parts) or is_among(figure, latest.draft.run.parts) {
+      report.shows(sheet, figure, candidates)
+    }
+  }
+}
+
 spec fn Draft.has_verdict_on(self, figures: [Figure], form: Form) -> Bool {
   sheet = report.assemble(figures, form.candidates, form.registered) catch problem {
     return @problem == problem
