@@ -31,8 +31,9 @@ def report(station, observer, votes, total, hour):
 
 
 def make_texts():
-    """Returns the texts in a random order, and the votes of each station that should count."""
-    texts, counted = [], {}
+    """Returns the texts in a random order, the votes of each station that should count, and the
+    stations where an observer's problem should be chased."""
+    texts, counted, chased = [], {}, set()
     for station in range(STATIONS):
         votes = [rng.randrange(60) for _ in CANDIDATES]
         total = sum(votes) + 2
@@ -42,13 +43,18 @@ def make_texts():
             texts += report(station, 1, votes, total, 18)
         elif story == "corrected":
             texts += report(station, 0, votes, total, 19)
+            # His colleague's second part is lost, and her first may differ from his.
+            slip = station % 2
+            texts += report(station, 1, [votes[0] + slip] + votes[1:], total + slip, 18)[:1]
         elif story == "disputed":
             texts += report(station, 1, [votes[0] + 1] + votes[1:], total + 1, 18)
         if story in ("agreed", "corrected"):
             counted[station] = votes
+        if story == "wrong" or (story == "corrected" and slip):
+            chased.add(f"S{station}")
     texts += rng.sample(texts, len(texts) // 20)  # The network delivers some twice.
     rng.shuffle(texts)
-    return texts, counted
+    return texts, counted, chased
 
 
 def write(name, lines):
@@ -58,7 +64,8 @@ def write(name, lines):
 def run_worker(files_left, stop):
     # No gateway is listening, so every question fails, which mustn't hold up the count.
     settings = {**os.environ, "SMS_URL": os.environ["URL"], "SMS_TOKEN": "test"}
-    worker = subprocess.Popen([os.environ["PROGRAM"], "run", "vote"], env=settings)
+    command = [os.environ["PROGRAM"], "run", "vote", "--escalate-after", "1us"]
+    worker = subprocess.Popen(command, env=settings)
     deadline = time.monotonic() + 120
     try:
         while len(os.listdir("vote/inbox")) > files_left:
@@ -75,7 +82,7 @@ stations = [f"S{n},Region {n % REGIONS},800" for n in range(STATIONS)]
 write("stations.csv", ["station,region,registered"] + stations)
 observers = [f"{phone(n, each)},Observer,S{n}" for n in range(STATIONS) for each in (0, 1)]
 write("observers.csv", ["phone,name,station"] + observers)
-texts, counted = make_texts()
+texts, counted, chased = make_texts()
 for at in range(0, len(texts), TEXTS_PER_FILE):
     write(f"inbox/{at}", map(json.dumps, texts[at : at + TEXTS_PER_FILE]))
 
@@ -94,8 +101,11 @@ for number, row in enumerate(regions):
 for column in list(nation)[3:]:
     assert int(nation[column]) == sum(int(row[column]) for row in regions), column
 
+calls = list(csv.DictReader(open("vote/calls.csv")))
+assert {row["station"] for row in calls if row["reason"] != "conflict"} == chased
+
 # The two observers at a disputed station are next to each other, and each row has both reports.
-conflicts = [row for row in csv.DictReader(open("vote/calls.csv")) if row["reason"] == "conflict"]
+conflicts = [row for row in calls if row["reason"] == "conflict"]
 assert len(conflicts) == 2 * int(nation["disputed"]) > 0
 for at, row in enumerate(conflicts):
     assert row["other_reports"] == "Observer: " + conflicts[at ^ 1]["last_good_report"], row
