@@ -746,3 +746,51 @@ test "a missing part is chased at a station that's excluded" {
     expect_ama_chased(ask_for_second_half)
   })
 }
+
+const other_first_half = "1/2 ADO 98 BOA 120"
+const second_half = "2/2 REJ 3 TOTAL 221"
+
+// Writes these texts to one file, dated a millisecond apart.
+fn drop_texts(from: Str, texts: [Text]) {
+  now = Moment.from_ms(scenarios.checkpoint().at)
+  lines = List.filled_by(texts.size, at => json.encode(Sms {
+    from,
+    sent: now + 1ms * at,
+    text: texts[at],
+  }))
+
+  write_file("vote/inbox/texts", lines.join("\n"))
+}
+
+test "a missing part is chased if any earlier text of hers was unreadable or differed" {
+  evenings: List<(List<List<Text>>, Text)> = [
+    ([["GAO1 {other_first_half}"], ["GA01 {second_half}"]], "1/2"),
+    ([["GA01 {other_first_half}", "GA01 2/2 REJ 3 TOTAL 212", "GA01 {second_half}"]], "1/2"),
+    ([["GA01 {other_first_half}"], ["GA01 2/3 REJ 3 TOTAL 221"]], "1/3, 3/3"),
+    ([["GA01 ADO 120 BOA 98 REJ 40 TOTAL 259"], ["GA01 {first_half}"]], "2/2"),
+  ]
+  (files, missing) = each(evenings)
+  while_chasing(_ => {
+    send(kofi, posted)
+    for texts in files {
+      drop_texts(ama, texts)
+      wait(7s)
+    }
+
+    expect national() == "120 98 3 221" and calls() == ["Ama unanswered"]
+    expect Peers.delivered.values().last() == Delivered {
+      to: ama,
+      text: "GA01: Still missing {missing}. Please send each missing part.",
+    }
+  })
+}
+
+test "a reply that's ignored doesn't keep a missing part from being covered" {
+  while_chasing(_ => {
+    send(kofi, posted)
+    drop_text("reply", ama, "OK")
+    wait(3s)
+    send(ama, first_half)
+    expect national() == "120 98 3 221" and calls().is_empty() and Peers.times.is_empty()
+  })
+}
