@@ -51,6 +51,14 @@ fn joined(top: Figures, bottom: Figures) -> Version {
 
 fn Version.text(self) -> Text { "ADO {@ado} BOA {@boa} REJ {@rejected} TOTAL {@total}" }
 
+fn Version.has(self, message: Message) -> Bool {
+  match message {
+    :whole(figures) => self == joined(figures, figures)
+    :top(part) => (part.ado, part.boa) == (@ado, @boa)
+    :bottom(part) => (part.rejected, part.total) == (@rejected, @total)
+  }
+}
+
 fn Version.mistake_at(self, place: Place) -> Text? {
   sum = @ado + @boa + @rejected
   if sum != @total {
@@ -73,17 +81,19 @@ data Trouble {
   told: (Text, Delivery)?,
 }
 
-// What's known of one observer. `top` and `bottom` are the parts that are held.
+// What's known of one observer. `top` and `bottom` are the parts that are held. `said` has all of
+// her texts, with none for one that began with another station's code.
 data Page {
+  said: List<Message?> = [],
   report: Version? = none,
   trouble: Trouble? = none,
   top: Figures? = none,
   bottom: Figures? = none,
-  previous: Message? = none,
 }
 
 fn Page.hear(edit self, post: Place, named: Place, message: Message, now: Moment) {
-  previous = replace(edit @previous, if named == post { message } else { none })
+  previous = copy @said.last() else none
+  @said.push(if named == post { message } else { none })
   if @trouble is none and (named != post or message is :top(_)) { @drop_parts() }
   if named != post {
     return @complain("The text began with '{named.code}'", now, 0s)
@@ -118,12 +128,7 @@ fn Page.drop_parts(edit self) {
 }
 
 fn Page.is_spare(self, message: Message) -> Bool {
-  report = @report else return false
-  match message {
-    :whole(_) => false
-    :top(part) => (part.ado, part.boa) == (report.ado, report.boa)
-    :bottom(part) => (part.rejected, part.total) == (report.rejected, report.total)
-  }
+  message is not :whole(_) and @report is some(report) and report.has(message)
 }
 
 fn Page.complain(edit self, mistake: Str, now: Moment, wait: Duration) {
@@ -189,13 +194,7 @@ fn Model.is_covered(self, person: Person) -> Bool {
   place = person.post else return false
   counted = @counted(place) else return false
   if page.report is not none or not trouble.mistake.starts_with("Still missing") { return false }
-  if page.top is some(part) and (part.ado, part.boa) != (counted.ado, counted.boa) { return false }
-  if page.bottom is some(part)
-      and (part.rejected, part.total) != (counted.rejected, counted.total) {
-    return false
-  }
-
-  true
+  page.said.all(text => text is some(message) and counted.has(message))
 }
 
 type Status = accepted | incomplete | disputed | excluded | silent
@@ -379,6 +378,7 @@ type Step =
   | report(Person, Figures, in_parts: Bool)
   | report_again(Person, Figures, leftover: Figures)
   | lose_part(Person, colleague: Person, Figures, is_top_lost: Bool)
+  | start_again(Figures, first_try: Message, Delivery?, is_top_lost: Bool)
   | report_on(Place, Person, Figures)
   | exchange(Person, List<(Message, Lull?, Delivery?)>)
   | confirm(Place, Figures)
@@ -400,6 +400,12 @@ fn Evening.play(edit self, step: Step) {
     :lose_part(person, colleague, figures, is_top_lost) => {
       @send(person, if is_top_lost { :bottom(figures) } else { :top(figures) })
       @send(colleague, :whole(figures))
+    }
+    :start_again(figures, first_try, delivery, is_top_lost) => {
+      @send(:ama, first_try)
+      @now += 3m
+      if delivery is some(outcome) { @ask(outcome) }
+      @play(:lose_part(:ama, :kofi, figures, is_top_lost))
     }
     :report_on(place, person, figures) => @send(person, :whole(figures), place)
     :exchange(person, turns) => for (message, lull, delivery) in turns {

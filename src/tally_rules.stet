@@ -75,8 +75,8 @@ pub spec fn Tally.is_silent(self, station: Size) -> Bool {
   }
 }
 
-// Whether parts are missing, she has no good report, and her station counts the figures that she
-// has in so far.
+// Whether parts are missing, she has no good report, and her texts say nothing but what her station
+// counts.
 pub spec fn Tally.has_cover(self, observer: Int) -> Bool {
   require 0 <= observer < @contacts.size
 
@@ -84,7 +84,7 @@ pub spec fn Tally.has_cover(self, observer: Int) -> Bool {
   texts.problem() is some(:missing_parts(_, _))
     and texts.sheet() is none
     and @standing_of(@election.observers[observer].station) is :accepted(counted)
-    and texts.holds_only_from(counted, @election.candidates)
+    and texts.says_only(counted, @election.candidates)
 }
 
 spec fn Tally.is_owed_a_question(self, observer: Int, now: Moment) -> Bool {

@@ -52,7 +52,7 @@ pub fn Thread.problem(self) -> Problem? { (try @history.last()).draft.problem }
 // Whether the sheet has each figure in the parts that are waiting to be joined. Those in the run
 // count too, since the rest of it would bring them back.
 pub fn Thread.parts_agree_with(self, sheet: Sheet, candidates: [Text]) -> Bool {
-  claim if sheet.votes.size == candidates.size { result == @holds_only_from(sheet, candidates) }
+  claim if sheet.votes.size == candidates.size { result == @says_only(sheet, candidates) }
 
   latest = @history.last() else return true
   known = report.figures_of(sheet, candidates)

@@ -98,13 +98,11 @@ spec fn Draft.holds(self, figure: Figure, form: Form) -> Bool {
     or (@sheet is some(sheet) and report.shows(sheet, figure, form.candidates))
 }
 
-// Whether the sheet shows every figure in the parts that could still be joined.
-pub spec fn Thread.holds_only_from(self, sheet: Sheet, candidates: [Text]) -> Bool {
-  latest = @history.last() else return true
-  every figure: Figure {
-    if is_among(figure, latest.draft.parts) or is_among(figure, latest.draft.run.parts) {
-      report.shows(sheet, figure, candidates)
-    }
+// Whether every one of her texts is readable, and the sheet shows each figure in it.
+pub spec fn Thread.says_only(self, sheet: Sheet, candidates: [Text]) -> Bool {
+  every text in @texts() {
+    text.reading is :part(_, :figures(found))
+      and every figure in found { report.shows(sheet, figure, candidates) }
   }
 }
 
