@@ -22,8 +22,8 @@
 12. No two clerks ever hold one station at once, whatever crashes or restarts.
 13. Only a hold, a rest or a waiting ruling keeps a listed station from the clerks.
 14. Taking or releasing a station never removes a row or changes a total.
-15. If my parts differ in any figure from what counts, my problem isn't covered, and I'm chased as
-    for any other.
+15. If I've sent any figure that differs from what counts, and no ruling has settled that text, my
+    problem isn't covered, and I'm chased as for any other.
 16. Whether a problem is covered never changes a total or a station's standing.
 
 ## Other rules
@@ -48,8 +48,8 @@
 - If a resend's first part completes a good report, and the rest is wrong, the one that it completed stays the last good report, though it may mix two attempts.
 - A ruling comes between the parts of a report. It settles those that were already in, so they're missing again. Rules 8 and 10 are about the texts that no ruling has settled.
 - A held-up text is read where it was sent, even between two parts. If it keeps them from joining, their report is undone, and her problem is what's missing.
-- A problem is *covered* while it's that parts are missing, she has no good report, her station is `accepted`, and each figure in her parts is the one that counts. She isn't texted about it then, or listed for it, except under rule 5. Once it stops being covered, it's chased with no fresh wait.
-- Her parts, for that, are all that could still be joined into a report, including the start of a resend that also completed an older one. A part with no figures differs in none. Parts that were replaced, used up or settled by a ruling aren't compared.
+- A problem is *covered* while it's that parts are missing, she has no good report, her station is `accepted`, and each of her texts is readable and has only figures that count. She isn't texted about it then, or listed for it, except under rule 5. Once it stops being covered, it's chased with no fresh wait.
+- Her texts, for that, include parts that were replaced or used up, but not ignored replies or texts that a ruling has settled. One with a wrong code or a bad part number isn't readable. A part with no figures differs in none.
 - A covered problem is an unanswered question only if the gateway sent the question about just those missing parts. It isn't one if that was undeliverable, or if she was asked about something else and her reply left this problem.
 - A missing part that isn't covered is asked for after `--part-wait`, and any other mistake at once. The oldest question goes first, and a failed one waits 30 s.
 - A Retry-After of more than a day is taken as a day.

@@ -77,13 +77,13 @@ test "a covered problem is listed only if its question had already gone out" {
   expect observers(count, 30) == if delivery is :sent { ["Ama unanswered"] } else { List() }
 }
 
-test "a reply that leaves only a covered problem ends the chase" {
+test "a part that agrees doesn't end the chase of a report that differed" {
   var count = empty_tally()
   deliver(edit count, 0, kofi, counted)
   deliver(edit count, 0, ama, "GA01 ADO 10 BOA 2 REJ 1 TOTAL 31")
   ask_ama(edit count, 0, :sent)
   deliver(edit count, 1, ama, agreeing_part)
-  expect rows(count, 30) == "" and count.next_question(minute(30)) is none
+  expect observers(count, 30) == ["Ama not_texted"] and count.next_question(minute(30))?.to == ama
 }
 
 test "a problem that stops being covered is chased by its first deadlines" {

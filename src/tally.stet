@@ -171,7 +171,7 @@ pub fn Tally.ruling_mistake(self, station: Size) -> Problem? {
 }
 
 // Whether her problem is only that parts are missing, at a station that already counts on figures
-// that agree with the rest. It's worked out afresh each time, so her deadlines run on meanwhile.
+// that all her texts agree with. It's worked out afresh each time, so her deadlines run on.
 pub fn Tally.is_covered(self, observer: Size) -> Bool {
   claim result == @has_cover(observer)
 
@@ -179,7 +179,7 @@ pub fn Tally.is_covered(self, observer: Size) -> Bool {
   contact.query?.problem is some(:missing_parts(_, _))
     and contact.thread.sheet() is none
     and @standing_of(@election.observers[observer].station) is :accepted(counted)
-    and contact.thread.parts_agree_with(counted, @election.candidates)
+    and contact.thread.agrees_with(counted, @election.candidates)
 }
 
 // Returns the question that has been due for longest, of those whose problems aren't covered.

@@ -370,8 +370,8 @@ test "a missing part isn't chased if the parts that are in agree with what count
     [bottom],
     ["1/2"],
     ["3/3 total 221, rej 03", "1/3 BOA 98"],
-    ["1/2 ADO 121", top],
-    [top, bottom_wrong_sum, top],
+    [top, top],
+    [top, "1/3 ADO 120"],
   ]
   expect beside_kofi(each(attempts)).waiting_question() is none
 }
@@ -386,9 +386,19 @@ test "a missing part is chased if any one figure differs from what counts" {
     ["1/3 ADO 120", "3/3 TOTAL 222"],
     ["3/3 TOTAL 221", "2/3 BOA 89"],
     [top, "1/2 ADO 121"],
+    ["1/2 ADO 121", top],
+    [top, bottom_wrong_sum, top],
   ]
   expect beside_kofi(each(attempts)).waiting_question() is some(text)
     and text.contains("Still missing")
+}
+
+test "a missing part is chased if any text of hers was unreadable, until a ruling settles that" {
+  var tally = beside_kofi([each("1/2 ADO 12O", "3/2 ADO 120", "rest coming"), top])
+  expect tally.waiting_question() is some(text) and text.contains("Still missing 2/2")
+  _ = tally.apply(ruling_at(11, :confirm("ADO 120 BOA 98 REJ 3 TOTAL 221")), minute(11))
+  deliver(edit tally, 12, ama, "GA01 {top}")
+  expect tally.waiting_question() is none
 }
 
 test "a part that differs is chased for as long as a resend could still use it" {

@@ -49,19 +49,14 @@ pub fn Thread.sheet(self) -> Sheet? { (try @history.last()).draft.sheet }
 // What's wrong with the texts that were sent since then.
 pub fn Thread.problem(self) -> Problem? { (try @history.last()).draft.problem }
 
-// Whether the sheet has each figure in the parts that are waiting to be joined. Those in the run
-// count too, since the rest of it would bring them back.
-pub fn Thread.parts_agree_with(self, sheet: Sheet, candidates: [Text]) -> Bool {
+// Whether every one of her texts is readable, and has only the sheet's figures. A part that was
+// replaced or used up may be the only sign that she saw something else.
+pub fn Thread.agrees_with(self, sheet: Sheet, candidates: [Text]) -> Bool {
   claim if sheet.votes.size == candidates.size { result == @says_only(sheet, candidates) }
 
-  latest = @history.last() else return true
   known = report.figures_of(sheet, candidates)
-  are_within(latest.draft.parts, known) and are_within(latest.draft.run.parts, known)
-}
-
-fn are_within(parts: [Slot], known: [Figure]) -> Bool {
-  parts.all(part => {
-    some(:figures(found)) = part else return true
+  @history.all(step => {
+    :part(_, :figures(found)) = step.text.reading else return false
     found.all(figure => known.has(figure))
   })
 }
