@@ -12,8 +12,12 @@ import ./sample { ama, esi, kofi, yaw }
 
 data Delivered { to: Text, text: Text }
 
-// `delivered` has one text for each idempotency key.
-shared type FakeGateway { delivered: Map<Text, Delivered> = Map(), times: List<Moment> = [] }
+// `delivered` has one text for each idempotency key. Each reply is held back for `delay`.
+shared type FakeGateway {
+  delivered: Map<Text, Delivered> = Map(),
+  times: List<Moment> = [],
+  delay: Duration = 0s,
+}
 
 FakeGateway is Peers {
   fn respond(edit self, request: PeerRequest) -> FakeResponse {
@@ -22,7 +26,7 @@ FakeGateway is Peers {
     key = request.header("idempotency-key") else panic("every question has a key")
     @delivered[key] = Delivered { to: request.text_at("to"), text: request.text_at("text") }
     @times.push(request.at)
-    FakeResponse {}
+    FakeResponse { delay_ms: @delay.ms() }
   }
 }
 
@@ -792,5 +796,35 @@ test "a reply that's ignored doesn't keep a missing part from being covered" {
     wait(3s)
     send(ama, first_half)
     expect national() == "120 98 3 221" and calls().is_empty() and Peers.times.is_empty()
+  })
+}
+
+test "once she's been asked, she's listed until she has no problem, whatever is missing" {
+  while_chasing(_ => {
+    send(ama, "1/3 ADO 120")
+    send(kofi, posted)
+    send(ama, "2/3 BOA 98")
+    expect_ama_chased(Delivered {
+      to: ama,
+      text: "GA01: Still missing 2/3, 3/3. Please send each missing part.",
+    })
+
+    send(ama, "3/3 REJ 3 TOTAL 221")
+    expect calls().is_empty() and Peers.times.size == 1
+  })
+}
+
+test "a question stays with the clerks if the worker is killed before the gateway replies" {
+  while_chasing(process => {
+    Peers.delay = 8s
+    drop_text("a", ama, "GA01 {first_half}")
+    expect scenarios.becomes_true(10s, () => Peers.times.size == 1)
+    drop_text("b", kofi, "GA01 {posted}")
+    wait(3s)
+    process.signal(:kill)
+    _ = process.wait_for_exit(1m)
+    _ = start_chasing()
+    wait(1m)
+    expect_ama_chased(ask_for_second_half)
   })
 }
