@@ -828,3 +828,39 @@ test "a question stays with the clerks if the worker is killed before the gatewa
     expect_ama_chased(ask_for_second_half)
   })
 }
+
+// How a try at texting her ends. The last two leave the worker waiting for the reply.
+table Try     | response: scenarios.PeerResponse | may_reach_her: Bool {
+  accepted    | :ok                              | true
+  refused     | :status(400)                     | false
+  overloaded  | :status(503)                     | false
+  unreachable | :down                            | false
+  dropped     | :drop                            | true
+  timed_out   | :stall                           | true
+  killed      | :stall                           | true
+  power_cut   | :stall                           | true
+}
+
+test "a covered problem is listed exactly if any question may have reached her" {
+  set_time_limit(120s)
+  tries = [each(Try.all), each(Try.all)]
+  while_chasing(first => {
+    var process = first
+    for at, ending in tries {
+      set_peer("sms", ending.response)
+      send(ama, ["1/3 ADO 120", "2/3 BOA 98"][at])
+      set_peer("sms", :status(503), optional: true)
+      if ending is :killed { process.signal(:kill) }
+      if ending is :power_cut { scenarios.power_loss() }
+      if process.wait_for_exit(10s) is not none { process = start_chasing() }
+    }
+
+    send(kofi, posted)
+    set_peer("sms", :ok, optional: true)
+    texted = Peers.times.size
+    wait(1m)
+    expect Peers.times.size == texted
+    expect calls()
+      == if tries.any(ending => ending.may_reach_her) { ["Ama unanswered"] } else { List() }
+  })
+}

@@ -244,8 +244,10 @@ fn Model.call(self, person: Person, now: Moment) -> Map<Text, Text>? {
     "conflict"
   } else if @status(place) is :silent and now >= reports_due {
     "silent"
-  } else if @is_covered(person) and page.trouble?.delivery != :sent {
-    return none
+  } else if @is_covered(person) {
+    trouble = try page.trouble
+    if trouble.texts == 0 or now - trouble.since < 30m { return none }
+    "unanswered"
   } else {
     try (try page.trouble).reason(now)
   }
