@@ -1,7 +1,7 @@
 # Notes
 
 ## Open questions
-- Should an observer stay listed if she was texted for a missing part before her problem became covered? The ticket says that a covered problem isn't listed, whichever came first. But rule 5 says that an unanswered question always reaches the clerks, and the ticket doesn't name that rule. For now rule 5 holds: she's listed as `unanswered` when she's overdue, in older folders too. To drop those rows, rule 5 needs an exception.
+None.
 
 ## Rules that must always hold
 1. My station counts once, with one version of its figures, or not at all.
@@ -48,9 +48,10 @@
 - If a resend's first part completes a good report, and the rest is wrong, the one that it completed stays the last good report, though it may mix two attempts.
 - A ruling comes between the parts of a report. It settles those that were already in, so they're missing again. Rules 8 and 10 are about the texts that no ruling has settled.
 - A held-up text is read where it was sent, even between two parts. If it keeps them from joining, their report is undone, and her problem is what's missing.
-- A problem is *covered* while it's that parts are missing, she has no good report, her station is `accepted`, and each of her texts is readable and has only figures that count. She isn't texted about it then, or listed for it, except under rule 5. Once it stops being covered, it's chased with no fresh wait.
+- A problem is *covered* while it's that parts are missing, she has no good report, her station is `accepted`, and each of her texts is readable and has only figures that count. She isn't texted then, and is listed only if she has been asked. Once it stops being covered, it's chased with no fresh wait.
 - Her texts, for that, include parts that were replaced or used up, but not ignored replies or texts that a ruling has settled. One with a wrong code or a bad part number isn't readable. A part with no figures differs in none.
-- A covered problem is an unanswered question only if the gateway sent the question about just those missing parts. It isn't one if that was undeliverable, or if she was asked about something else and her reply left this problem.
+- She has been *asked* once any question has gone to her, or may have because the gateway's reply never came, and until she has no problem. A try doesn't count if the gateway couldn't be reached, or replied with a failure. Nor does a failed try in a journal from before lost replies were recorded.
+- A covered problem that she has been asked about is listed as `unanswered`, and only once it's overdue, even if a later question was undeliverable or she has had three.
 - A missing part that isn't covered is asked for after `--part-wait`, and any other mistake at once. The oldest question goes first, and a failed one waits 30 s.
 - A Retry-After of more than a day is taken as a day.
 - After a restart, the first question waits for the gap or what's left of Retry-After, whichever is longer. A clock that was set back can't make that longer than the gateway asked for.

@@ -2,7 +2,6 @@
 import csv
 import ./election { Election }
 import ./holds { Book, Listed }
-import ./query { Query }
 import ./report
 import ./sheet { Sheet }
 import ./tally { Tally }
@@ -150,8 +149,7 @@ fn list(count: Tally, now: Moment) -> List<Call> {
       }
 
       prove count.election.observers[observer].station == station
-      chased = query_for_clerks(count, observer)
-      reason = reason_to_call(has_conflict, is_late, chased, now, count.timing) else continue
+      reason = reason_to_call(has_conflict, is_late, own_reason(count, observer, now)) else continue
       calls.push(Call { observer, reason })
     }
   }
@@ -159,24 +157,20 @@ fn list(count: Tally, now: Moment) -> List<Call> {
   calls
 }
 
-// A covered problem is kept from the clerks, unless she was already texted about it. A question
-// that goes unanswered always reaches them.
-fn query_for_clerks(count: Tally, observer: Size) -> read Query? {
-  open = try count.contacts[observer].query
-  if open.delivery is :sent or not count.is_covered(observer) { open } else { none }
-}
-
 // Whether her station has a conflict or should have reported by now, or her problem couldn't be
-// delivered or isn't known to be recent. One that's covered counts only if she was asked about it.
+// delivered or isn't known to be recent. One that's covered counts only if she has been asked.
 spec fn is_owed_a_call(count: Tally, observer: Int, now: Moment) -> Bool {
   require 0 <= observer < count.contacts.size
 
-  count.is_contested(count.election.observers[observer].station)
-    or is_silent_too_long(count, count.election.observers[observer].station, now)
-    or (count.contacts[observer].query is some(open)
-      and (open.delivery is :sent or not count.has_cover(observer))
-      and (open.delivery is :refused
-        or not (open.opened <= now < open.opened + count.timing.escalate_after)))
+  station = count.election.observers[observer].station
+  if count.is_contested(station) or is_silent_too_long(count, station, now) { return true }
+  open = count.contacts[observer].query else return false
+  is_recent = open.opened <= now < open.opened + count.timing.escalate_after
+  if count.has_cover(observer) {
+    open.reach is not :not_asked and not is_recent
+  } else {
+    open.delivery is :refused or not is_recent
+  }
 }
 
 spec fn is_silent_too_long(count: Tally, station: Size, now: Moment) -> Bool {
@@ -189,29 +183,35 @@ spec fn has_cause(count: Tally, call: Call, now: Moment) -> Bool {
   if is_silent_too_long(count, observer.station, now) { return call.reason is :silent }
   call.reason is not :conflict | :silent
     and count.contacts[call.observer].thread.problem() is not none
-    and (count.contacts[call.observer].query?.delivery is some(:sent)
-      or not count.has_cover(call.observer))
+    and if count.has_cover(call.observer) {
+      call.reason is :unanswered
+        and count.contacts[call.observer].query?.reach is some(:trying | :asked)
+    }
 }
 
-fn reason_to_call(
-  has_conflict: Bool,
-  is_late: Bool,
-  chased: Query?,
-  now: Moment,
-  timing: query.Timing,
-) -> Reason? {
-  claim if has_conflict or is_late { result is not none }
-  claim if chased is some(open) and now >= open.opened + timing.escalate_after {
+fn reason_to_call(has_conflict: Bool, is_late: Bool, own: Reason?) -> Reason? {
+  claim (result is none) == (not has_conflict and not is_late and own is none)
+
+  if has_conflict { return :conflict }
+  if is_late { :silent } else { own }
+}
+
+// Why her own problem needs a clerk, if it does.
+fn own_reason(count: Tally, observer: Size, now: Moment) -> Reason? {
+  // A question that goes unanswered always reaches the clerks, whatever she or others have sent.
+  claim if count.contacts[observer].query is some(open)
+      and open.reach is not :not_asked
+      and now >= open.opened + count.timing.escalate_after {
     result is not none
   }
 
-  claim if not has_conflict and not is_late and chased is none { result is none }
+  open = try count.contacts[observer].query
+  if count.is_covered(observer) {
+    return if open.was_asked() and open.is_overdue(now, count.timing) { :unanswered } else { none }
+  }
 
-  if has_conflict { return :conflict }
-  if is_late { return :silent }
-  pending = try chased
-  if not pending.needs_clerk(now, timing) { return none }
-  match pending.delivery {
+  if not open.needs_clerk(now, count.timing) { return none }
+  match open.delivery {
     :waiting => :not_texted
     :sent => :unanswered
     :refused => :undeliverable

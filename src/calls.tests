@@ -1,4 +1,5 @@
-import ./events { Attempt, Ruling }
+import ./events { Attempt, Ruling, Sending }
+import ./query
 import ./sample { ama, deliver, empty_tally, kofi, minute, yaw }
 
 fn rows(count: Tally, at: Int) -> Text { render(count, Book(), minute(at)).lines()[1..].join("\n") }
@@ -75,6 +76,34 @@ test "a covered problem is listed only if its question had already gone out" {
   deliver(edit count, 4, kofi, counted)
   expect rows(count, 29) == "" and count.next_question(minute(30)) is none
   expect observers(count, 30) == if delivery is :sent { ["Ama unanswered"] } else { List() }
+}
+
+test "a reply that leaves only a covered problem doesn't end the clerks' chase" {
+  var count = empty_tally()
+  deliver(edit count, 0, kofi, counted)
+  deliver(edit count, 0, ama, "GA01 ADO 10 BOA 20")
+  ask_ama(edit count, 0, :sent)
+  deliver(edit count, 1, ama, agreeing_part)
+  expect rows(count, 29) == "" and count.next_question(minute(30)) is none
+  expect observers(count, 30) == ["Ama unanswered"]
+}
+
+test "a slow reply about a problem that has ended doesn't list her for the next one" {
+  var count = empty_tally()
+  deliver(edit count, 0, ama, "hello")
+  question = count.next_question(minute(0)) else panic("she's due a question")
+  _ = count.apply(:sending(Sending { to: ama }), minute(0))
+  ruling = Ruling {
+    station: "GA01",
+    verdict: :confirm(counted[5..]),
+    clerk: "Efua",
+    made: minute(1),
+  }
+
+  _ = count.apply(:ruling(ruling), minute(1))
+  deliver(edit count, 2, ama, agreeing_part)
+  _ = count.apply(:attempt(Attempt { to: ama, question: question.id, delivery: :sent }), minute(2))
+  expect rows(count, 99) == ""
 }
 
 test "a part that agrees doesn't end the chase of a report that differed" {

@@ -6,20 +6,24 @@ import ./query { Delivery }
 // A text as the gateway delivers it. `sent` is the network's timestamp.
 pub data Sms { from: Text, sent: Moment, text: Text }
 
-// How an attempt to send a question ended. `pause` is the gateway's Retry-After. Older journals
-// have no `text`.
+// A question is about to be sent. Older journals don't have these.
+pub data Sending { to: Text }
+
+// How an attempt to send a question ended. It's in doubt if the gateway may have got the question,
+// but never replied. `pause` is the gateway's Retry-After. Older journals have no `text`.
 pub data Attempt {
   to: Text,
   question: Size,
   text: Text? = none,
   delivery: Delivery,
+  is_in_doubt: Bool = false,
   pause: time.Seconds = 0s,
 }
 
 pub type Verdict = confirm(figures: Text) | exclude
 pub data Ruling { station: Text, verdict: Verdict, clerk: Text, made: Moment }
 
-pub type Event = text(Sms) | attempt(Attempt) | ruling(Ruling)
+pub type Event = text(Sms) | sending(Sending) | attempt(Attempt) | ruling(Ruling)
 
 pub data Batch { at: Moment, events: List<Event> }
 

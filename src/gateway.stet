@@ -6,8 +6,9 @@ import ./tally { Question }
 
 pub type Gateway { api: web.Client }
 
-// `pause` is how long the gateway has asked to be left alone.
-pub data Receipt { delivery: Delivery, pause: Duration }
+// It's in doubt if the gateway may have got the question, but never replied. `pause` is how long it
+// has asked to be left alone.
+pub data Receipt { delivery: Delivery, is_in_doubt: Bool, pause: Duration }
 
 pub fn Gateway.from_env() -> Gateway {
   Gateway { api: web.from_env(url: "SMS_URL", bearer: "SMS_TOKEN") }
@@ -35,5 +36,6 @@ pub fn Gateway.send(self, question: Question) -> Receipt {
     }
   }
 
-  Receipt { delivery, pause: web.retry_wait(reply) }
+  is_in_doubt = reply is :lost(_) | :timed_out | :canceled(none)
+  Receipt { delivery, is_in_doubt, pause: web.retry_wait(reply) }
 }

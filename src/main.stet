@@ -60,7 +60,7 @@ Signed is cli.Cli { clerk as "--clerk NAME" }
 claim never uses Gateway.send except [worker.ask_questions]
 
 // The tally changes only as an event is journaled, or as the journal is replayed.
-claim never uses Tally.apply except [worker.record, worker.start_up]
+claim never uses Tally.apply except [worker.save_and_apply, worker.start_up]
 
 // Whether a problem is covered decides only who's texted and who's listed.
 claim never uses Tally.is_covered except [Tally.next_question, calls.list]

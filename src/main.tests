@@ -494,7 +494,7 @@ fn start_eager_worker() -> HostProcess {
 // These two wait until the worker has published what came of it.
 fn send(from: Str, figures: Str) {
   drop_text("text", from, "GA01 {figures}")
-  wait(7s)
+  wait(9s)  // It may take 3 s to be read and asked about, and 5 s more to be listed.
 }
 
 fn confirm(figures: Str) {
@@ -778,7 +778,7 @@ test "a missing part is chased if any earlier text of hers was unreadable or dif
     send(kofi, posted)
     for texts in files {
       drop_texts(ama, texts)
-      wait(7s)
+      wait(9s)
     }
 
     expect national() == "120 98 3 221" and calls() == ["Ama unanswered"]

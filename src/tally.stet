@@ -101,12 +101,13 @@ pub fn Tally.apply(edit self, event: Event, now: Moment) -> Outcome {
   spec is_new = not (old @seen).has(event)
   claim if event is :text(_) | :ruling(_) and not is_new { identical(self, old self) }
   claim every other: Event {
-    @seen.has(other) == ((old @seen).has(other) or (other == event and event is not :attempt(_)))
+    @seen.has(other)
+      == ((old @seen).has(other) or (other == event and event is :text(_) | :ruling(_)))
   }
 
   claim if is_new and event is :text(sms) { @has_heard(old self, sms, now) }
   claim if is_new and event is :ruling(ruling) { @has_obeyed(old self, ruling, now) }
-  claim if event is :attempt(_) { @counts_the_same_as(old self) }
+  claim if event is :sending(_) | :attempt(_) { @counts_the_same_as(old self) }
   claim @keeps_deadlines(old self, now)
 
   // Whatever its figures are, a ruling on a known station is in force unless a later one stands.
@@ -125,6 +126,7 @@ pub fn Tally.apply(edit self, event: Event, now: Moment) -> Outcome {
   match event {
     :text(sms) => @receive(sms, now)
     :ruling(ruling) => @rule(ruling, now)
+    :sending(sending) => @note_sending(sending.to)
     :attempt(attempt) => @note_attempt(attempt, now)
   }
 }
@@ -296,6 +298,7 @@ fn Contact.follow_up(edit self, question_id: Size, now: Moment, timing: Timing) 
 
   // Its deadline runs from when the trouble began.
   claim if @query is some(open) { open.opened == ((old @query)?.opened else now) }
+  claim if @query is some(open) { open.reach == ((old @query)?.reach else :not_asked) }
 
   problem = @thread.problem() else {
     @query = none
@@ -309,11 +312,19 @@ fn Contact.follow_up(edit self, question_id: Size, now: Moment, timing: Timing) 
   }
 }
 
+fn Tally.note_sending(edit self, to: Str) -> Outcome {
+  observer = @election.find_observer(to) else return :unknown_phone
+  if edit @contacts[observer].query is some(open) { open.begin_try() }
+  :applied
+}
+
 fn Tally.note_attempt(edit self, attempt: Attempt, now: Moment) -> Outcome {
   @pause = Pause { began: now, length: attempt.pause }
   observer = @election.find_observer(attempt.to) else return :unknown_phone
   code = @election.stations[@election.observers[observer].station].code
   if edit @contacts[observer].query is some(open) {
+    open.end_try(attempt.question, attempt.delivery is :sent or attempt.is_in_doubt)
+
     // A question that went out under an earlier roster may not be the one that she needs now.
     is_outdated = attempt.text is some(text) and text != wording.question(code, open.problem)
     open.note_attempt(if is_outdated { none } else { attempt.question }, attempt.delivery, now)

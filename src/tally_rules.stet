@@ -164,10 +164,14 @@ spec fn Tally.counts_the_same_as(self, before: Tally) -> Bool {
     and every at, contact in @contacts { contact.thread == before.contacts[at].thread }
 }
 
-// A deadline runs from the event that began the trouble, and no later one moves it.
+// A deadline runs from the event that began the trouble. While that lasts, no later one moves it,
+// or undoes that she was asked.
 spec fn Tally.keeps_deadlines(self, before: Tally, now: Moment) -> Bool {
   before.contacts.size == @contacts.size and every at, contact in @contacts {
-    if contact.query is some(open) { open.opened == (before.contacts[at].query?.opened else now) }
+    if contact.query is some(open) {
+      open.opened == (before.contacts[at].query?.opened else now)
+        and if before.contacts[at].query?.reach is some(:asked) { open.reach is :asked }
+    }
   }
 }
 

@@ -1,11 +1,11 @@
-// The worker's tasks. They share one tally, and change it only through `record`.
+// The worker's tasks. They share one tally, and change it only through `save_and_apply`.
 import io
 import json
 import semaphore
 import tasks
 import time
 import ./calls
-import ./events { Attempt, Batch, Event, Sms }
+import ./events { Attempt, Batch, Event, Sending, Sms }
 import ./folder { Folder }
 import ./gateway { Gateway }
 import ./holds { Book }
@@ -102,14 +102,17 @@ fn repeat<E>(pause: Duration, work: fn() fails E) {
 }
 
 fn record(home: Folder, take happened: List<Event>) {
+  semaphore.with_permit(JournalTurn, () => save_and_apply(home, happened))
+}
+
+// The caller has the journal's turn.
+fn save_and_apply(home: Folder, take happened: List<Event>) {
   // Nothing is published or asked on the strength of an event that a crash could lose.
   claim before Desk.apply(applied) { journal.save(batch: applied) returned _ }
 
-  semaphore.with_permit(JournalTurn, () => {
-    batch = Batch { at: Clock.now(), events: happened }
-    journal.save(home.journal(), Desk.next_batch(), batch)
-    log_troubles(batch, Desk.apply(batch))
-  })
+  batch = Batch { at: Clock.now(), events: happened }
+  journal.save(home.journal(), Desk.next_batch(), batch)
+  log_troubles(batch, Desk.apply(batch))
 }
 
 fn log_troubles(batch: Batch, outcomes: [Outcome]) {
@@ -165,7 +168,7 @@ fn ask_questions(home: Folder, channel: Gateway, gap: Duration) {
   while rest(max(gap, pause)) {
     invariant if last Gateway.send returned receipt { pause == receipt.pause }
 
-    question = wait_for_question() else return
+    question = wait_for_question(home) else return
 
     // A shutdown waits for this, so that the next run knows that the question was sent.
     pause = tasks.uncanceled(forever, () => ask(home, channel, question))
@@ -176,11 +179,23 @@ fn ask_questions(home: Folder, channel: Gateway, gap: Duration) {
 fn rest(length: Duration) -> Bool { tasks.sleep(length) is :woke }
 
 // Returns none if it's canceled first.
-fn wait_for_question() -> Question? {
+fn wait_for_question(home: Folder) -> Question? {
   loop {
-    if Desk.next_question(Clock.now()) is some(question) { return question }
+    if begin_question(home) is some(question) { return question }
     if tasks.sleep(poll_every) is not :woke { return none }
   }
+}
+
+// A question is journaled before it's sent, since the worker may not live to hear the reply. It's
+// chosen in the same turn, so that no text can answer or cover it in between.
+fn begin_question(home: Folder) -> Question? {
+  claim if succeeds and result is not none { save_and_apply returned _ }
+
+  semaphore.with_permit(JournalTurn, () => {
+    question = Desk.next_question(Clock.now()) else return none
+    tasks.uncanceled(forever, () => save_and_apply(home, [:sending(Sending { to: question.to })]))
+    question
+  })
 }
 
 // Returns how long the gateway wants to be left alone.
@@ -192,6 +207,7 @@ fn ask(home: Folder, channel: Gateway, question: Question) -> Duration {
       question: question.id,
       text: question.text,
       delivery: receipt.delivery,
+      is_in_doubt: receipt.is_in_doubt,
       pause: receipt.pause,
     }),
   ])
