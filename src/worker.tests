@@ -2,8 +2,9 @@
 import csv
 import io
 import json
+import sim
 import server/scenarios {
-  HostProcess, main_host, peer_address, read_file, start_command, wait, write_file,
+  HostProcess, main_host, peer_address, read_file, run_command, start_command, wait, write_file,
 }
 import ./main
 
@@ -42,7 +43,10 @@ fn copy_folder(from: Path, to: Path) {
 }
 
 fn back_up() {
-  main_host().run_function(() => copy_folder("vote", "backup"))
+  main_host().run_function(() => {
+    io.remove_tree("backup")
+    copy_folder("vote", "backup")
+  })
 }
 
 fn restore() {
@@ -96,5 +100,43 @@ test "only one worker carries on if the lock is removed, or the folder is replac
     wait(2s)
     stop_the_survivor([first, second])
     expect recount("accepted") == "20"
+  })
+}
+
+// The backup is from before the first worker saw the files that are waiting. The copy is new.
+type Upset = left_alone | lock_removed | copied | restored
+
+test "wherever a worker is when another starts, one carries on, and no text or ruling is lost" {
+  set_time_limit(120s)
+  (upset, operation) = (each(Upset.all), each(1..=120))
+  with_roster(() => {
+    first = start_command("run vote")
+    wait(1500ms)
+    for station in 0..2 { report_from(station) }
+    expect run_command("exclude vote S19 --clerk Efua").exit_code == 0
+    back_up()
+
+    (_, second) = sim.pause_at_file_operation(
+      operation,
+      1m,
+      () => wait(1s),
+      _ => {
+        if upset is :lock_removed { scenarios.remove_file("vote/lock") }
+        if upset is :copied { back_up() }
+        if upset is :copied | :restored { restore() }
+        report_from(2)
+        started = start_command("run vote")
+        wait(200ms)
+        report_from(3)
+        started
+      },
+    )
+
+    if operation == 120 { expect second is none }  // So no operation was left out.
+    other = second else return
+    report_from(4)
+    wait(3s)
+    stop_the_survivor([first, other])
+    expect (recount("accepted"), recount("excluded")) == ("5", "1")
   })
 }
