@@ -25,6 +25,7 @@ None.
 15. If I've sent any figure that differs from what counts, and no ruling has settled that text, my
     problem isn't covered, and I'm chased as for any other.
 16. Whether a problem is covered never changes a total or a station's standing.
+17. No text or ruling that leaves its waiting folder is lost, however many workers are started.
 
 ## Other rules
 - A station stays in the totals while a correction to it is chased. A good report stands until its sender replaces it with another good one, or a clerk rules.
@@ -35,6 +36,7 @@ None.
 - A text from a phone that isn't on the roster is logged and kept, but never answered.
 - Only plain files in inbox/ and rulings/ are taken. A folder or a link there is left alone, with no message.
 - A UTF-8 byte-order mark at the start of a file in inbox/ or rulings/ is skipped.
+- A worker whose folder or journal/ is replaced stops, even if no other has started, and saves no last snapshot.
 - A restart reads all the earlier texts and rulings against the roster as it is then. If that changes an observer's question, she's asked the new one.
 - A phone belongs to one observer at one station. A station may have several observers.
 - A candidate's code is up to 8 letters, and a station's up to 12 letters and digits. A figure is at most 999,999,999, and a report has at most 99 parts.

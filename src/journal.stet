@@ -6,27 +6,48 @@ import ./events { Batch }
 
 pub data Damaged { file: Text, reason: Text }
 
+pub data Replaced {}
+
+// Only one of these can be open on a folder. It goes on writing to that folder even if a copy takes
+// its name, so it can't disturb a worker that has the copy.
+pub type Journal { path: Path, folder: io.Folder, _lock: io.Lock }
+
 fn name_of(number: Int) -> Text { "{number.zero_pad(9)}.json" }
 
-// Batches are numbered from 1.
-pub fn save(folder: Path, number: Int, batch: Batch) {
-  claim if succeeds { io.save returned _ }
-
-  io.save("{folder}/{name_of(number)}", "{json.encode(batch)}\n")
+// Fails with `busy` if it's already open.
+pub fn Journal.open(path: Path) -> Journal {
+  folder = io.Folder.open_or_create(path)
+  lock = folder.lock(0s)
+  Journal { path, folder, _lock: lock }
 }
 
-pub fn replay(folder: Path, apply: fn(Batch)) {
-  claim if succeeds { io.sync(folder) returned _ }
+// Fails unless this is still the journal that a restart would read.
+pub fn Journal.check_in_place(self) {
+  if @folder.stat() is some(held) and io.stat(@path) is some(named) and held.is_same_file(named) {
+    return
+  }
 
-  io.make_folders(folder)
+  fail Replaced {}
+}
+
+// Batches are numbered from 1, and none is ever replaced.
+pub fn Journal.save(self, number: Int, batch: Batch) {
+  claim if succeeds { io.Folder.save_new returned _ }
+
+  @folder.save_new(name_of(number), "{json.encode(batch)}\n")
+  @check_in_place()
+}
+
+pub fn Journal.replay(self, apply: fn(Batch)) {
+  claim if succeeds { io.Folder.sync returned _ }
 
   // A run that was killed may have saved a batch whose name wouldn't yet survive a power cut.
-  io.sync(folder)
+  @folder.sync()
 
-  for at, name in io.list_names(folder).filter(name => not name.starts_with(".")) {
+  for at, name in @folder.list_names().filter(name => not name.starts_with(".")) {
     file = name_of(at + 1)
     if name != file { fail Damaged { file, reason: "found {name} in its place" } }
-    contents = io.read("{folder}/{file}")
+    contents = @folder.read(file)
     batch = json.decode_saved<Batch>(contents) catch e { fail Damaged { file, reason: "{e}" } }
     apply(batch)
   }

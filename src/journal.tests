@@ -11,13 +11,13 @@ fn batch(number: Int) -> Batch {
 
 fn replayed() -> List<Batch> {
   var batches = List<Batch>()
-  replay("journal", found => batches.push(found))
+  Journal.open("journal").replay(found => batches.push(found))
   batches
 }
 
 fn save_batches(count: Int) {
   expect replayed().is_empty()
-  for number in 1..=count { save("journal", number, batch(number)) }
+  for number in 1..=count { Journal.open("journal").save(number, batch(number)) }
 }
 
 test "batches come back in order, exactly as they were saved" {
@@ -43,6 +43,12 @@ test "a missing or damaged batch isn't skipped" {
 // Otherwise a text that's delivered again after a crash wouldn't be known for a duplicate.
 test "any batch comes back exactly" (saved: Batch) {
   save_batches(0)
-  save("journal", 1, saved)
+  Journal.open("journal").save(1, saved)
   expect replayed() == [saved]
+}
+
+test "a batch is never saved over another" {
+  save_batches(1)
+  expect Journal.open("journal").save(1, batch(2)) fails io.Error { reason: :exists, .. }
+  expect replayed() == [batch(1)]
 }

@@ -9,7 +9,7 @@ import ./election { BadRoster }
 import ./folder { DamagedFile, Folder }
 import ./gateway { Gateway }
 import ./holds { HeldByOther, Request }
-import ./journal { Damaged }
+import ./journal { Damaged, Replaced }
 import ./query { Timing }
 import ./rulings { BadRuling }
 import ./tally { Tally }
@@ -113,6 +113,7 @@ fn main() -> u8 {
       DamagedFile(bad) => "{bad.name} is damaged: {bad.reason}"
       Refused(refused) => "{refused.reason}"
       AlreadyRunning(_) => "another worker is using this folder"
+      Replaced(_) => "the folder or its journal was replaced, so this worker has stopped"
       else => "{e}"
     }
 

@@ -8,7 +8,7 @@ const byte_order_mark = "\u{feff}"
 
 // Passes on the events of every file that's waiting. A crash may make it pass some on again.
 pub fn drain<E>(
-  folder: Path,
+  folder: io.Folder,
   rejected: Path,
   files_per_batch: Int,
   read_line: fn(Str) -> Event?,
@@ -17,40 +17,43 @@ pub fn drain<E>(
   for group in waiting_files(folder).chunks(files_per_batch) {
     var found = List<Event>(), is_clean = List<Bool>()
     for entry in group {
-      is_clean.push(read_file("{folder}/{entry.name}", read_line, edit found))
+      is_clean.push(read_file(folder, entry.name, read_line, edit found))
     }
 
     if not found.is_empty() { record(found) }
 
     for at, entry in group {
-      file: Path = "{folder}/{entry.name}"
       if is_clean[at] {
-        io.remove(file, durable: false)
+        folder.remove(entry.name, durable: false)
       } else {
-        set_aside(file, entry.name, rejected)
+        set_aside(folder, entry.name, rejected)
       }
     }
   }
 }
 
 // Returns the events that are waiting, and leaves them there.
-pub fn peek(folder: Path, read_line: fn(Str) -> Event?) -> List<Event> {
+pub fn peek(path: Path, read_line: fn(Str) -> Event?) -> List<Event> {
+  folder = io.Folder.open_to_read(path)
   var found = List<Event>()
-  for entry in waiting_files(folder) {
-    _ = read_file("{folder}/{entry.name}", read_line, edit found)
-  }
+  for entry in waiting_files(folder) { _ = read_file(folder, entry.name, read_line, edit found) }
 
   found
 }
 
 // A name with a leading dot is a file that's still being written.
-fn waiting_files(folder: Path) -> List<io.Entry> {
-  io.list(folder).filter(entry => entry.stat.kind is :file and not entry.name.starts_with("."))
+fn waiting_files(folder: io.Folder) -> List<io.Entry> {
+  folder.list().filter(entry => entry.stat.kind is :file and not entry.name.starts_with("."))
 }
 
 // Adds the file's good lines to `found`, and returns whether those were all of them.
-fn read_file(file: Path, read_line: fn(Str) -> Event?, edit found: List<Event>) -> Bool {
-  contents = io.read(file) catch io.Error { reason: :denied | :missing, .. } { return false }
+fn read_file(
+  folder: io.Folder,
+  name: Str,
+  read_line: fn(Str) -> Event?,
+  edit found: List<Event>,
+) -> Bool {
+  contents = folder.read(name) catch io.Error { reason: :denied | :missing, .. } { return false }
   unmarked = contents.strip_prefix(byte_order_mark) else contents
   var is_clean = true
   for line in unmarked.split('\n') {
@@ -65,10 +68,10 @@ fn read_file(file: Path, read_line: fn(Str) -> Event?, edit found: List<Event>) 
   is_clean
 }
 
-fn set_aside(file: Path, name: Str, rejected: Path) {
+fn set_aside(folder: io.Folder, name: Str, rejected: Path) {
   // The time keeps it apart from any earlier file of the same name.
-  folder: Path = "{rejected}/{Clock.now().ms()}"
-  io.make_folders(folder)
-  io.rename(file, "{folder}/{name}") catch io.Error { reason: :missing, .. } { return }
-  Log.line("couldn't read all of {name}, so it's now in {folder.display()}")
+  path: Path = "{rejected}/{Clock.now().ms()}"
+  aside = io.Folder.open_or_create(path)
+  folder.rename(name, name, into: aside) catch io.Error { reason: :missing, .. } { return }
+  Log.line("couldn't read all of {name}, so it's now in {path.display()}")
 }

@@ -13,7 +13,13 @@ fn read_good(line: Str) -> Event? {
 // Returns the size of each batch.
 fn drained() -> List<Int> {
   var sizes = List<Int>()
-  drain("inbox", "rejected", 500, read_good, found => sizes.push(found.size))
+  drain(
+    io.Folder.open_to_edit("inbox"),
+    "rejected",
+    500,
+    read_good,
+    found => sizes.push(found.size),
+  )
   sizes
 }
 
@@ -32,7 +38,7 @@ test "a file with a bad line is kept, and its good lines still count" {
 test "a file stays until its events are recorded" {
   Fs.files["inbox/a"] = "good".bytes
   expect drain(
-    "inbox",
+    io.Folder.open_to_edit("inbox"),
     "rejected",
     500,
     read_good,

@@ -9,7 +9,7 @@ import ./events { Attempt, Batch, Event, Sending, Sms }
 import ./folder { Folder }
 import ./gateway { Gateway }
 import ./holds { Book }
-import ./journal
+import ./journal { Journal }
 import ./query { Timing }
 import ./snapshot
 import ./spool
@@ -27,6 +27,10 @@ const list_calls_every = 5s
 // each batch of rulings, so those are larger.
 const text_files_per_batch = 500
 const ruling_files_per_batch = 10_000
+
+// The folder that this worker has taken over. The journal's lock is what keeps other workers out,
+// since the lock file can be removed. Earlier versions of the program know only the file.
+type Office { home: Folder, journal: Journal, _lock: io.Lock }
 
 type State { count: Tally, batches: Int = 0 }
 
@@ -53,13 +57,13 @@ fn State.totals(self, now: Moment) -> Text { snapshot.render(@count, now) }
 
 fn State.call_list(self, book: Book, now: Moment) -> Text { calls.render(@count, book, now) }
 
-// Works until it's canceled, or until a file can't be saved.
+// Works until it's canceled, or until a file can't be saved or the folder is replaced.
 pub fn run(home: Folder, channel: Gateway, options: Options) {
   // A second loop would keep its own pace, and so double the rate.
   claim ask_questions.calls.size <= 1
   claim before ask_questions(_, _, gap) { gap == options.text_gap }
 
-  (_lock, state) = start_up(home, options.timing) catch e {
+  (office, state) = start_up(home, options.timing) catch e {
     // A cancel also makes file calls fail, which isn't worth reporting.
     if tasks.is_canceled() { return }
     fail e
@@ -69,31 +73,48 @@ pub fn run(home: Folder, channel: Gateway, options: Options) {
       JournalTurn = semaphore.Semaphore.new(1),
       ListTurn = semaphore.Semaphore.new(1) {
     _ = tasks.all(
-      () => repeat(poll_every, () => take_texts(home)),
-      () => repeat(poll_every, () => take_rulings(home)),
-      () => ask_questions(home, channel, options.text_gap),
-      () => repeat(list_calls_every, () => publish_calls(home)),
-      () => repeat(options.snapshot_every, () => publish_totals(home)),
+      () => repeat(poll_every, () => take_texts(office)),
+      () => repeat(poll_every, () => take_rulings(office)),
+      () => ask_questions(office, channel, options.text_gap),
+      () => repeat(list_calls_every, () => publish_calls(office)),
+      () => repeat(options.snapshot_every, () => publish_totals(office)),
     ) catch e {
       if not tasks.is_canceled() { fail e }
     }
 
     tasks.uncanceled(forever, () => {
-      publish_calls(home)
-      publish_totals(home)
+      publish_calls(office)
+      publish_totals(office)
     })
   }
 }
 
 // Takes over the folder, and picks up where the last run left off.
-fn start_up(home: Folder, timing: Timing) -> (io.Lock, State) {
+fn start_up(home: Folder, timing: Timing) -> (Office, State) {
   var state = State { count: Tally(home.read_election(), timing) }
-  lock = io.lock(home.lock(), 0s) catch io.Error { reason: :busy, .. } { fail AlreadyRunning {} }
+  office = (Office {
+    home,
+    _lock: io.lock(home.lock(), 0s),
+    journal: Journal.open(home.journal()),
+  }) catch io.Error { reason: :busy, .. } {
+    fail AlreadyRunning {}
+  }
+
   io.make_folders(home.inbox())
   io.make_folders(home.rulings())
   io.make_folders(home.snapshots())
-  journal.replay(home.journal(), batch => log_troubles(batch, state.apply(batch)))
-  (lock, state)
+  office.journal.replay(batch => log_troubles(batch, state.apply(batch)))
+  (office, state)
+}
+
+// What's opened before the check is in this worker's own folder. So it can't take files from a copy
+// that replaces it, whose journal may not have them.
+fn Office.open_spool(self, path: Path) -> io.Folder {
+  claim if succeeds { Journal.check_in_place returned _ }
+
+  folder = io.Folder.open_to_edit(path)
+  @journal.check_in_place()
+  folder
 }
 
 fn repeat<E>(pause: Duration, work: fn() fails E) {
@@ -101,17 +122,17 @@ fn repeat<E>(pause: Duration, work: fn() fails E) {
   while tasks.sleep(pause) is :woke { work() }
 }
 
-fn record(home: Folder, take happened: List<Event>) {
-  semaphore.with_permit(JournalTurn, () => save_and_apply(home, happened))
+fn record(office: Office, take happened: List<Event>) {
+  semaphore.with_permit(JournalTurn, () => save_and_apply(office, happened))
 }
 
 // The caller has the journal's turn.
-fn save_and_apply(home: Folder, take happened: List<Event>) {
+fn save_and_apply(office: Office, take happened: List<Event>) {
   // Nothing is published or asked on the strength of an event that a crash could lose.
-  claim before Desk.apply(applied) { journal.save(batch: applied) returned _ }
+  claim before Desk.apply(applied) { Journal.save(batch: applied) returned _ }
 
   batch = Batch { at: Clock.now(), events: happened }
-  journal.save(home.journal(), Desk.next_batch(), batch)
+  office.journal.save(Desk.next_batch(), batch)
   log_troubles(batch, Desk.apply(batch))
 }
 
@@ -127,34 +148,34 @@ fn log_troubles(batch: Batch, outcomes: [Outcome]) {
   }
 }
 
-fn take_texts(home: Folder) {
+fn take_texts(office: Office) {
   spool.drain(
-    home.inbox(),
-    home.rejected(),
+    office.open_spool(office.home.inbox()),
+    office.home.rejected(),
     text_files_per_batch,
     read_sms,
-    found => record(home, found),
+    found => record(office, found),
   )
 }
 
 fn read_sms(line: Str) -> Event? { :text(try json.try_decode<Sms>(line)) }
 
-fn take_rulings(home: Folder) {
+fn take_rulings(office: Office) {
   spool.drain(
-    home.rulings(),
-    home.rejected(),
+    office.open_spool(office.home.rulings()),
+    office.home.rejected(),
     ruling_files_per_batch,
     events.read_ruling,
     found => {
-      record(home, found)
+      record(office, found)
 
       // A ruling's file is what keeps its station from the clerks, so it stays until this is saved.
-      publish_calls(home)
+      publish_calls(office)
     },
   )
 }
 
-fn ask_questions(home: Folder, channel: Gateway, gap: Duration) {
+fn ask_questions(office: Office, channel: Gateway, gap: Duration) {
   // Each text follows a rest of its own, of at least the gap and what the last reply asked for.
   claim before Gateway.send(_, _) {
     rest.calls.size == Gateway.send.calls.size + 1
@@ -168,10 +189,10 @@ fn ask_questions(home: Folder, channel: Gateway, gap: Duration) {
   while rest(max(gap, pause)) {
     invariant if last Gateway.send returned receipt { pause == receipt.pause }
 
-    question = wait_for_question(home) else return
+    question = wait_for_question(office) else return
 
     // A shutdown waits for this, so that the next run knows that the question was sent.
-    pause = tasks.uncanceled(forever, () => ask(home, channel, question))
+    pause = tasks.uncanceled(forever, () => ask(office, channel, question))
   }
 }
 
@@ -179,29 +200,29 @@ fn ask_questions(home: Folder, channel: Gateway, gap: Duration) {
 fn rest(length: Duration) -> Bool { tasks.sleep(length) is :woke }
 
 // Returns none if it's canceled first.
-fn wait_for_question(home: Folder) -> Question? {
+fn wait_for_question(office: Office) -> Question? {
   loop {
-    if begin_question(home) is some(question) { return question }
+    if begin_question(office) is some(question) { return question }
     if tasks.sleep(poll_every) is not :woke { return none }
   }
 }
 
 // A question is journaled before it's sent, since the worker may not live to hear the reply. It's
 // chosen in the same turn, so that no text can answer or cover it in between.
-fn begin_question(home: Folder) -> Question? {
+fn begin_question(office: Office) -> Question? {
   claim if succeeds and result is not none { save_and_apply returned _ }
 
   semaphore.with_permit(JournalTurn, () => {
     question = Desk.next_question(Clock.now()) else return none
-    tasks.uncanceled(forever, () => save_and_apply(home, [:sending(Sending { to: question.to })]))
+    tasks.uncanceled(forever, () => save_and_apply(office, [:sending(Sending { to: question.to })]))
     question
   })
 }
 
 // Returns how long the gateway wants to be left alone.
-fn ask(home: Folder, channel: Gateway, question: Question) -> Duration {
+fn ask(office: Office, channel: Gateway, question: Question) -> Duration {
   receipt = channel.send(question)
-  record(home, [
+  record(office, [
     :attempt(Attempt {
       to: question.to,
       question: question.id,
@@ -214,16 +235,18 @@ fn ask(home: Folder, channel: Gateway, question: Question) -> Duration {
   receipt.pause
 }
 
-fn publish_calls(home: Folder) {
+fn publish_calls(office: Office) {
   semaphore.with_permit(ListTurn, () => {
-    book = home.read_book()
-    io.save(home.calls(), Desk.call_list(book, Clock.now()))
+    office.journal.check_in_place()
+    book = office.home.read_book()
+    io.save(office.home.calls(), Desk.call_list(book, Clock.now()))
   })
 }
 
-fn publish_totals(home: Folder) {
+fn publish_totals(office: Office) {
+  office.journal.check_in_place()
   now = Clock.now()
   totals = Desk.totals(now)
-  io.save("{home.snapshots()}/{time.format(now).replace(":", "")}.csv", totals)
-  io.save(home.totals(), totals)
+  io.save("{office.home.snapshots()}/{time.format(now).replace(":", "")}.csv", totals)
+  io.save(office.home.totals(), totals)
 }

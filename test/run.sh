@@ -31,6 +31,29 @@ trap 'kill $gateway $worker' EXIT
 wait_for_text sent '+233240000004: AS01: The votes and REJ add up to 11, but TOTAL is 12'
 wait_for_text vote/totals.csv 'National,50.0%,.*,10,20,1,31$'
 
+# A second worker is kept out even without the lock file.
+rm vote/lock
+status=0
+SMS_URL=$URL SMS_TOKEN=test timeout 30 "$PROGRAM" run vote 2> refusal || status=$?
+test $status = 1
+wait_for_text refusal 'another worker'
+
+# If the folder is replaced by a copy, it's the first worker that gives way.
+kill -STOP $worker
+cp -r vote copy
+mv vote replaced
+mv copy vote
+first=$worker
+SMS_URL=$URL SMS_TOKEN=test "$PROGRAM" run vote --snapshot-every 200ms &
+worker=$!
+kill -CONT $first
+status=0
+wait $first || status=$?
+test $status = 1
+echo '{"from":"0240000004","sent":"2024-12-07T18:01:00Z","text":"AS01 ADO 5 BOA 6 REJ 0 TOTAL 11"}' > more
+mv more vote/inbox
+wait_for_text vote/totals.csv 'National,100.0%,.*,15,26,1,42$'
+
 trap 'kill $gateway' EXIT
 kill $worker
 wait $worker
