@@ -864,3 +864,43 @@ test "a covered problem is listed exactly if any question may have reached her" 
       == if tries.any(ending => ending.may_reach_her) { ["Ama unanswered"] } else { List() }
   })
 }
+
+test "files that wait together are read in the order that they were written" {
+  (first_ahead, second_ahead) = each((0m, 0m), (60m, 62m))
+  with_one_station(() => {
+    now = Moment.from_ms(scenarios.checkpoint().at)
+    write_file("vote/inbox/9.jsonl", json.encode(Sms {
+      from: kofi,
+      sent: now + first_ahead,
+      text: "GA01 {posted}",
+    }))
+
+    wait(2s)
+    write_file("vote/inbox/10.jsonl", json.encode(Sms {
+      from: kofi,
+      sent: now + second_ahead,
+      text: "GA01 {swapped}",
+    }))
+
+    stop(start_eager_worker())
+    expect national() == "98 120 3 221"
+  })
+}
+
+test "a report that comes again from another spelling of his number doesn't undo its correction" {
+  with_one_station(() => {
+    process = start_eager_worker()
+    for (from, figures) in [("0240000002", posted), ("0240000002", swapped), (kofi, posted)] {
+      write_file("vote/inbox/text", json.encode(Sms {
+        from,
+        sent: Moment.epoch(),
+        text: "GA01 {figures}",
+      }))
+
+      wait(3s)
+    }
+
+    stop(process)
+    expect national() == "98 120 3 221" and calls().is_empty()
+  })
+}
