@@ -1,3 +1,4 @@
+import file_details
 import system { FakeDisk, FakeLog }
 import ./events { Sms }
 import ./sample { ama, minute }
@@ -54,4 +55,32 @@ test "it makes no difference how an editor saved a file" (lines: List<Bool>) {
   Fs.files["inbox/a"] = "{mark}{text}{each("", ending)}".bytes
   expect drained().sum() == lines.count(is_good => is_good)
   expect Fs.files.keys().any(name => name.starts_with("rejected/")) == lines.has(false)
+}
+
+type Tick = Int where 0 <= it <= 5
+
+// Each file has a number for its name, and was last written that many microseconds into 1970.
+test "files are read in the order that they were written, and then by name, in any batches" (
+  files: Map<u8, Tick>,
+) {
+  var expected = List<(Int, Text)>(), order = List<Text>()
+  io.make_folders("inbox")
+  for number, tick in files {
+    name = "{number}"
+    Fs.files["inbox/{name}"] = name.bytes
+    written = system.FileTime.from_nanos(1000 * tick)
+    file_details.set_times("inbox/{name}", written, written)
+    expected.push((tick, name))
+  }
+
+  drain(
+    io.Folder.open_to_edit("inbox"),
+    "rejected",
+    each(2, 500),
+    line => :text(Sms { from: ama, sent: minute(0), text: line }),
+    found => for event in found {
+      if event is :text(sms) { order.push(sms.text) }
+    },
+  )
+  expect order == expected.sorted().map(((_, name)) => name)
 }

@@ -40,6 +40,28 @@ test "a text that's delivered again doesn't undo its correction" {
   expect tally.counted() == 20
 }
 
+table Spelling | number: Str {
+  plus         | "+233240000001"
+  bare         | "233240000001"
+  dialed       | "00233240000001"
+  local        | "0240000001"
+  spaced       | "024 000-0001"
+}
+
+type FewVotes = Int where 0 <= it <= 3
+
+// The texts all have one date, so the last one that's new is the correction.
+test "a text that she has sent before changes nothing, however her number is spelled" (
+  texts: List<(Spelling, FewVotes)>,
+) {
+  var tally = empty_tally(), different = List<Int>()
+  for (spelling, votes) in texts {
+    deliver(edit tally, 0, spelling.number, "GA01 ADO {votes} BOA 0 REJ 0 TOTAL {votes}")
+    different.push_unique(votes)
+    expect tally.counted() == different.last()
+  }
+}
+
 test "a text dated in the future can still be corrected" {
   var tally = empty_tally()
   _ = tally.apply(:text(Sms { from: ama, sent: minute(9_999_999), text: good }), minute(0))
