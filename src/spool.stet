@@ -6,15 +6,21 @@ import ./events { Event }
 // An editor may begin a file with this.
 const byte_order_mark = "\u{feff}"
 
+// Files that were last written at the same time go by name too.
+pub type Order = by_name | as_written
+
 // Passes on the events of every file that's waiting. A crash may make it pass some on again.
 pub fn drain<E>(
   folder: io.Folder,
+  order: Order,
   rejected: Path,
   files_per_batch: Int,
   read_line: fn(Str) -> Event?,
   record: fn(List<Event>) fails E,
 ) {
-  for group in waiting_files(folder).chunks(files_per_batch) {
+  var waiting = waiting_files(folder)
+  if order is :as_written { waiting.sort_by(entry => entry.stat.modified) }
+  for group in waiting.chunks(files_per_batch) {
     var found = List<Event>(), is_clean = List<Bool>()
     for entry in group {
       is_clean.push(read_file(folder, entry.name, read_line, edit found))

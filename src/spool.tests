@@ -16,6 +16,7 @@ fn drained() -> List<Int> {
   var sizes = List<Int>()
   drain(
     io.Folder.open_to_edit("inbox"),
+    :as_written,
     "rejected",
     500,
     read_good,
@@ -40,6 +41,7 @@ test "a file stays until its events are recorded" {
   Fs.files["inbox/a"] = "good".bytes
   expect drain(
     io.Folder.open_to_edit("inbox"),
+    :as_written,
     "rejected",
     500,
     read_good,
@@ -75,6 +77,7 @@ test "files are read in the order that they were written, and then by name, in a
 
   drain(
     io.Folder.open_to_edit("inbox"),
+    :as_written,
     "rejected",
     each(2, 500),
     line => :text(Sms { from: ama, sent: minute(0), text: line }),

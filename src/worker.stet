@@ -151,6 +151,7 @@ fn log_troubles(batch: Batch, outcomes: [Outcome]) {
 fn take_texts(office: Office) {
   spool.drain(
     office.open_spool(office.home.inbox()),
+    :as_written,
     office.home.rejected(),
     text_files_per_batch,
     read_sms,
@@ -163,6 +164,7 @@ fn read_sms(line: Str) -> Event? { :text(try json.try_decode<Sms>(line)) }
 fn take_rulings(office: Office) {
   spool.drain(
     office.open_spool(office.home.rulings()),
+    :by_name,
     office.home.rejected(),
     ruling_files_per_batch,
     events.read_ruling,
