@@ -43,7 +43,7 @@ None.
 - Case doesn't matter. Spaces and `, ; : =` separate words, and a last full stop is dropped. `1,200` is questioned.
 - A reply such as "OK" or "Thank you!" is ignored. It can have only the words OK, okay, noted, thanks, thank, you and medaase, and no question mark.
 - An observer's texts are read in the order of their dates, and in order of arrival if they tie. That's also what makes them her latest in rule 8. One that's dated more than 10 minutes ahead of the worker's clock is dated at its arrival, but isn't moved back past a text of hers that's already in and is dated no later. A restart goes by the clock as it was when the text arrived.
-- A text with the same sender, time and words as an earlier one, all written the same way, is a duplicate.
+- A text with the same sender, time and words as an earlier one is a duplicate, however the sender's number is spelled. The words have to be written the same way.
 - Parts that are sent in order, from the first to the last, with no other text between them, are one report. Duplicates and ignored replies don't come between. Once the last is in, that report is checked by itself, even if one of its parts had completed an older one. If it isn't good, its own mistake is the problem, and an unreadable part can be resent alone.
 - Otherwise a part joins those that are held, and replaces any earlier copy. Once all the parts are in and readable they're used up, so a correction needs all of them again. A spare copy of a good report's part raises no question.
 - A correction isn't chased if only its unchanged parts arrive. They look like spare copies, so the old figures stand.

@@ -1,6 +1,7 @@
 // All that can change the tally. Applying the same events again rebuilds it.
 import json { Json }
 import time
+import ./phone { Phone }
 import ./query { Delivery }
 
 // A text as the gateway delivers it. `sent` is the network's timestamp.
@@ -31,6 +32,9 @@ pub Sms is Json
 pub Ruling is Json
 pub Event is Json { tag = :member("type") }
 pub Batch is Json { is_saved = true }
+
+// What a text and its duplicates have in common. Gateways spell a number in several ways.
+pub fn Sms.identity(self) -> (Phone, Moment, Text)? { (try Phone.read(@from), @sent, @text) }
 
 // Reads a line of a file in rulings/.
 pub fn read_ruling(line: Str) -> Event? { :ruling(try json.try_decode<Ruling>(line)) }

@@ -2,6 +2,7 @@
 import crc
 import ./election { Election }
 import ./events { Attempt, Event, Ruling, Sms }
+import ./phone { Phone }
 import ./query { Query, Timing }
 import ./report { Problem }
 import ./rulings
@@ -23,8 +24,11 @@ pub type Tally {
   pub readonly teams: List<List<Size>>,
   // The clerks' latest decision about each station that has one.
   decisions: Map<Size, Ruled> = Map(),
-  // Every text and ruling so far, since one may be delivered again.
+  // Every text and ruling so far, as it was written, since one may be delivered again. The ids of
+  // the journal's questions are counts of these, so what's kept here can't change.
   seen: Set<Event> = Set(),
+  // The identity of each of those texts that came from a phone.
+  heard: Set<(Phone, Moment, Text)> = Set(),
   // What the gateway asked for after the latest attempt.
   pause: Pause? = none,
 }
@@ -78,7 +82,7 @@ const courtesies: List<Text> = ["OK", "OKAY", "NOTED", "THANKS", "THANK", "YOU",
 
 pub fn Tally.new(take election: Election, timing: Timing) -> Tally {
   claim identical(result.election, election) and result.timing == timing
-  claim result.seen.is_empty() and result.decisions.is_empty()
+  claim result.seen.is_empty() and result.heard.is_empty() and result.decisions.is_empty()
   claim every contact in result.contacts { contact.thread.texts().is_empty() }
 
   var teams = List.filled(election.stations.size, List<Size>())
@@ -98,8 +102,20 @@ pub fn Tally.new(take election: Election, timing: Timing) -> Tally {
 
 pub fn Tally.apply(edit self, event: Event, now: Moment) -> Outcome {
   // A text or a ruling is applied the first time, and never again.
-  spec is_new = not (old @seen).has(event)
-  claim if event is :text(_) | :ruling(_) and not is_new { identical(self, old self) }
+  spec is_repeat = (old @seen).has(event)
+  spec is_respelled = event is :text(sms) and (old self).has_had(sms)
+  spec is_new = not is_repeat and not is_respelled
+  claim if event is :text(_) | :ruling(_) and is_repeat { identical(self, old self) }
+  claim if is_respelled { identical(self, Tally { ..old self, seen: @seen }) }
+  claim every other: Sms {
+    @has_had(other)
+      == ((old self).has_had(other)
+        or (is_new
+          and event is :text(sms)
+          and Phone.read(sms.from) is some(number)
+          and (Phone.read(other.from), other.sent, other.text) == (number, sms.sent, sms.text)))
+  }
+
   claim every other: Event {
     @seen.has(other)
       == ((old @seen).has(other) or (other == event and event is :text(_) | :ruling(_)))
@@ -123,6 +139,10 @@ pub fn Tally.apply(edit self, event: Event, now: Moment) -> Outcome {
   }
 
   if event is :text(_) | :ruling(_) and not @seen.add(event) { return :duplicate }
+  if event is :text(sms) and sms.identity() is some(identity) and not @heard.add(identity) {
+    return :duplicate
+  }
+
   match event {
     :text(sms) => @receive(sms, now)
     :ruling(ruling) => @rule(ruling, now)

@@ -1,7 +1,6 @@
 // What holds in every tally, whatever has happened to it. Only proofs use this.
 part of tally
 
-import ./phone { Phone }
 import ./report { Figure }
 import ./thread { Slot }
 
@@ -104,6 +103,11 @@ spec fn Tally.has_other_report(self, station: Int, sheet: Sheet) -> Bool {
   any at, observer in @election.observers {
     observer.station == station and @contacts[at].thread.sheet() is some(other) and other != sheet
   }
+}
+
+// Whether that phone has already sent these words at this time, under any spelling of its number.
+spec fn Tally.has_had(self, sms: Sms) -> Bool {
+  Phone.read(sms.from) is some(number) and @heard.has((number, sms.sent, sms.text))
 }
 
 // A text goes to its sender's thread, read as a report on her station, and changes nothing else.
