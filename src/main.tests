@@ -924,3 +924,41 @@ test "a question in an older journal isn't asked again because of a duplicate be
     expect calls() == ["Ama unanswered"] and Peers.times.is_empty()
   })
 }
+
+test "after the clock is set back, a clerk's correction still replaces her ruling" {
+  (is_first_taken, lull) = (each(false, true), each(0m, 10m))
+  with_one_station(() => {
+    confirm(posted)
+    if is_first_taken { stop(start_eager_worker()) }
+    scenarios.move_clock(-5m)
+    confirm(swapped)
+    wait(lull)
+    stop(start_eager_worker())
+    expect national() == "98 120 3 221"
+  })
+}
+
+test "after the clock is set back, a ruling doesn't swallow a later report" {
+  with_election(() => {
+    confirm(posted)
+    for _ in 0..40 {
+      expect run_command("exclude vote GA02 --clerk Efua").exit_code == 0
+    }
+
+    scenarios.move_clock(-5m)
+    drop_text("a", ama, "GA01 {swapped}")
+    stop(start_eager_worker())
+    expect national() == "120 98 3 221" and calls() == ["Ama conflict", "Kofi conflict"]
+  })
+}
+
+test "after the clock is set back, a ruling still ends a conflict" {
+  with_one_station(() => {
+    _ = start_eager_worker()
+    send(kofi, posted)
+    send(ama, swapped)
+    scenarios.move_clock(-5m)
+    confirm(posted)
+    expect national() == "120 98 3 221" and calls().is_empty()
+  })
+}
