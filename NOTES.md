@@ -26,6 +26,7 @@ None.
     problem isn't covered, and I'm chased as for any other.
 16. Whether a problem is covered never changes a total or a station's standing.
 17. No text or ruling that leaves its waiting folder is lost, however many workers are started.
+18. The clock never decides which of two clerks' commands stands, or which texts one settles.
 
 ## Other rules
 - A station stays in the totals while a correction to it is chased. A good report stands until its sender replaces it with another good one, or a clerk rules.
@@ -61,7 +62,8 @@ None.
 - A problem that isn't covered goes to the clerks `--escalate-after` its first bad text arrived, whether or not a question went out. It goes at once if it's undeliverable, or would need a fourth question. It's also listed while a clock that was set back shows a time before that text's arrival.
 - A conflict between reports lists all of the station's observers for a call, and ends when they agree or a clerk rules.
 - A ruling replaces any earlier one, and settles every text about its station that the worker had taken in when it was made.
-- A ruling that's older than the one in force is logged and ignored. But any ruling replaces one that's dated in the future.
+- A ruling that's older than the one in force is logged and ignored. If either was written by hand or by an earlier version, that goes by their dates, and any ruling replaces one that's dated in the future. So a command can lose to such a ruling.
+- A command's ruling that reaches the worker after a later command's is logged and ignored, even if a dated ruling has replaced that one.
 - A ruling whose figures fail the checks is logged, but it replaces earlier ones and settles texts as any other does. One on an unknown station is logged and ignored.
 - A clerk holds one station at most. While it's listed, `take` shows it again and starts her hold afresh, for that command's `--hold`, with no new try. Once it isn't, `take` ends her hold, with no rest.
 - `take` with an unknown region fails even while the clerk's own station is listed, and her hold isn't started afresh.

@@ -5,9 +5,10 @@ import io
 import json
 import ./calls
 import ./election { Election }
-import ./events { Ruling, Verdict }
+import ./events { Ruling, Stamp, Verdict }
 import ./folder { DamagedFile, Folder }
 import ./holds { Listed, Request, Work }
+import ./journal
 import ./rulings { BadRuling }
 import ./spool
 import ./wording
@@ -32,7 +33,7 @@ pub fn hand_out(home: Folder, request: Request) {
 fn take_station(home: Folder, roster: Election, request: Request) -> Text? {
   (file, taken, from_book) = try home.change_book((edit book, now) => {
     // These come first, since a ruling that's gone by now is one that the list shows.
-    waiting = ruled_stations(home)
+    waiting = Set.of(waiting_rulings(home).map(ruling => ruling.station.upper_ascii()))
     list = read_list(home)
     work = Work { stations: calls.stations_in(list, roster), waiting }
     code = book.hand_out(request, work, now) else return none
@@ -43,17 +44,12 @@ fn take_station(home: Folder, roster: Election, request: Request) -> Text? {
   calls.excerpt(file, taken, from_book)
 }
 
-// Returns the code of each station that has a ruling waiting.
-fn ruled_stations(home: Folder) -> Set<Text> {
+fn waiting_rulings(home: Folder) -> List<Ruling> {
   found = spool.peek(home.rulings(), events.read_ruling) catch io.Error { reason: :missing, .. } {
-    return Set()
+    return []
   }
 
-  Set.of(found.filter_map(event => if event is :ruling(ruling) {
-    ruling.station.upper_ascii()
-  } else {
-    none
-  }))
+  found.filter_map(event => if event is :ruling(ruling) { ruling } else { none })
 }
 
 fn read_list(home: Folder) -> Text {
@@ -86,15 +82,20 @@ pub fn submit(home: Folder, clerk: Str, station: Str, verdict: Verdict) {
   (_, decision) = rulings.interpret(ruling, home.read_election())
   if decision is :failing(mistake) { fail BadRuling { reason: wording.describe(mistake) } }
 
-  // The worker takes files in the order of their names.
-  name = "{ruling.made.micros()}-{codec.hex(Random.bytes(8))}.json"
   code = station.upper_ascii()
 
   // The book is saved after the ruling, so a crash can't clear a station that has none.
   home.change_book((edit book, now) => {
     book.clear(code, clerk, now)
+
+    // These come first, since a ruling that's gone by now is in one of the batches.
+    serial = book.next_serial(waiting_rulings(home).filter_map(other => other.stamp?.serial), now)
+    stamp = Stamp { serial, batches: journal.count_batches(home.journal()) }
+
+    // The worker takes files in the order of their names.
+    name = "{serial}-{codec.hex(Random.bytes(8))}.json"
     io.make_folders(home.rulings())
-    io.save("{home.rulings()}/{name}", "{json.encode(ruling)}\n")
+    io.save("{home.rulings()}/{name}", "{json.encode(Ruling { ..ruling, stamp })}\n")
   })
 
   Console.print("The ruling on {code} is saved for the worker.")

@@ -22,7 +22,13 @@ pub data Attempt {
 }
 
 pub type Verdict = confirm(figures: Text) | exclude
-pub data Ruling { station: Text, verdict: Verdict, clerk: Text, made: Moment }
+
+// When a clerk's command ran, in terms that no clock can upset. Its `serial` is above that of every
+// ruling that was still waiting, and the journal had `batches` batches.
+pub data Stamp { serial: Int, batches: Size }
+
+// One that was written by hand, or by an earlier version, has no stamp.
+pub data Ruling { station: Text, verdict: Verdict, clerk: Text, made: Moment, stamp: Stamp? = none }
 
 pub type Event = text(Sms) | sending(Sending) | attempt(Attempt) | ruling(Ruling)
 

@@ -14,6 +14,21 @@ pub type Journal { path: Path, folder: io.Folder, _lock: io.Lock }
 
 fn name_of(number: Int) -> Text { "{number.zero_pad(9)}.json" }
 
+// Returns how many batches have been saved. A worker may be adding more meanwhile.
+pub fn count_batches(path: Path) -> Size {
+  claim if succeeds { io.sync(path) returned _ }
+
+  // There are no gaps, so a binary search covers all nine digits, and is quicker than a listing.
+  var count: Size = 0
+  for bit in reverse 0..30 {
+    if io.exists("{path}/{name_of(count + (1 << bit))}") { count += 1 << bit }
+  }
+
+  // If a power cut took back the last one, later texts would be saved under its number.
+  io.sync(path)
+  count
+}
+
 // Fails with `busy` if it's already open.
 pub fn Journal.open(path: Path) -> Journal {
   folder = io.Folder.open_or_create(path)

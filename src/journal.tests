@@ -52,3 +52,11 @@ test "a batch is never saved over another" {
   expect Journal.open("journal").save(1, batch(2)) fails io.Error { reason: :exists, .. }
   expect replayed() == [batch(1)]
 }
+
+test "the batches are counted, even before there's a journal" {
+  expect count_batches("journal") == 0
+  for number in 1..=20 {
+    Journal.open("journal").save(number, batch(number))
+    expect count_batches("journal") == number
+  }
+}

@@ -1,8 +1,10 @@
 // The clerks' rulings under a clock that can't be trusted, run through the real main.
 import csv
+import io
 import json
+import sim
 import server/scenarios {
-  HostProcess, peer_address, read_file, run_command, start_command, wait, write_file,
+  HostProcess, main_host, peer_address, read_file, run_command, start_command, wait, write_file,
 }
 import ./events { Sms }
 import ./main
@@ -100,5 +102,73 @@ test "whatever the clock does, the last ruling stands, and settles just the text
     }
 
     expect published("calls.csv", "last_good_report") == rows
+  })
+}
+
+fn rule_by_hand(votes: Int, ahead: Duration) {
+  made = Moment.from_ms(scenarios.checkpoint().at) + ahead
+  ruling = Ruling { station: "GA01", verdict: :confirm(figures(votes)), clerk: "Kojo", made }
+  write_file("vote/rulings/by-hand-{votes}", json.encode(ruling))
+}
+
+test "a command and a ruling that's written by hand go by their dates" {
+  (ahead, is_command_first) = (each(-1m, 1m), each(false, true))
+  with_election(() => {
+    if is_command_first { rule(1) }
+    rule_by_hand(2, ahead)
+    if not is_command_first { rule(1) }
+    wait(5m)
+    expect counted() == if ahead > 0s { "2" } else { "1" }
+  })
+}
+
+test "a correction stands even if only the command before it is dated after an older ruling" {
+  with_election(() => {
+    rule_by_hand(1, -1m)
+    expect counted() == "1"
+    rule(2)
+    scenarios.move_clock(-5m)
+    rule(3)
+    wait(10m)
+    expect counted() == "3"
+  })
+}
+
+fn move_folder(from: Path, to: Path) { main_host().run_function(() => io.rename(from, to)) }
+
+test "a command's file that's put back late doesn't undo a later command, or what replaced that" {
+  is_replaced = each(false, true)
+  with_election(() => {
+    rule(1)
+    move_folder("vote/rulings", "aside")
+    scenarios.move_clock(-5m)
+    rule(2)
+    if is_replaced { rule_by_hand(3, 1s) }
+    wait(10m)
+    expected = if is_replaced { "3" } else { "2" }
+    expect counted() == expected
+    move_folder("aside", "vote/rulings")
+    expect counted() == expected
+  })
+}
+
+test "wherever a command is held up, it outranks one that the worker takes meanwhile" {
+  operation = each(1..=100)
+  with_election(() => {
+    rule(1)
+    scenarios.remove_file("vote/holds.json")
+    scenarios.move_clock(-5m)
+    (_, meanwhile) = sim.pause_at_file_operation(operation, 1m, () => rule(2), _ => counted())
+    if operation == 100 { expect meanwhile is none }  // So no operation was left out.
+    expect counted() == "2"
+  })
+}
+
+test "whatever fails during a command, its correction stands" {
+  with_election(() => {
+    _ = simulate(() => run_command("exclude vote GA01 --clerk Efua"))
+    scenarios.move_clock(-24h)
+    rule(2)
+    expect counted() == "2"
   })
 }

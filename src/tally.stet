@@ -1,14 +1,14 @@
 // The state of the count. It uses no ports: events and the time are passed in.
 import crc
 import ./election { Election }
-import ./events { Attempt, Event, Ruling, Sms }
+import ./events { Attempt, Event, Ruling, Sms, Stamp }
 import ./phone { Phone }
 import ./query { Query, Timing }
 import ./report { Problem }
 import ./rulings
 import ./sheet { Sheet }
 import ./standing { Decision, Standing }
-import ./thread { Dated, Form, Thread }
+import ./thread { Cutoff, Dated, Form, Thread }
 import ./wording
 
 part tally_rules
@@ -22,8 +22,12 @@ pub type Tally {
   pub readonly contacts: List<Contact>,
   // The observers at each of the election's stations.
   pub readonly teams: List<List<Size>>,
+  // How many of the journal's batches have been begun.
+  pub readonly batches: Size = 0,
   // The clerks' latest decision about each station that has one.
   decisions: Map<Size, Ruled> = Map(),
+  // The last of the clerks' commands on each station, even if a dated ruling outranks it.
+  commands: Map<Size, Command> = Map(),
   // Every text and ruling so far, as it was written, since one may be delivered again. The ids of
   // the journal's questions are counts of these, so what's kept here can't change.
   seen: Set<Event> = Set(),
@@ -62,7 +66,10 @@ pub type Tally {
     identical(@election, old @election) and @timing == old @timing
   }
 
-data Ruled { decision: Decision, made: Moment }
+data Ruled { decision: Decision, made: Moment, is_stamped: Bool }
+
+// A stamped ruling's serial, and the batch that it was taken in.
+data Command { serial: Int, batch: Size }
 
 data Pause { began: Moment, length: Duration }
 
@@ -100,6 +107,9 @@ pub fn Tally.new(take election: Election, timing: Timing) -> Tally {
   Tally { election, timing, contacts, teams }
 }
 
+// The events that are applied next are in a new batch of the journal.
+pub fn Tally.begin_batch(edit self) { @batches += 1 }
+
 pub fn Tally.apply(edit self, event: Event, now: Moment) -> Outcome {
   // A text or a ruling is applied the first time, and never again.
   spec is_repeat = (old @seen).has(event)
@@ -131,7 +141,7 @@ pub fn Tally.apply(edit self, event: Event, now: Moment) -> Outcome {
   claim if is_new
       and event is :ruling(ruling)
       and @election.find_station(ruling.station) is some(station)
-      and not ((old @decisions).get(station) is some(later) and ruling.made < later.made <= now) {
+      and not (old self).outranks(ruling, station, now) {
     @decisions.get(station)?.made == ruling.made
       and if @standing_of(station) returns found and found is :accepted(sheet) {
         rulings.confirms(ruling, sheet, @election, station)
@@ -262,7 +272,7 @@ fn Tally.receive(edit self, sms: Sms, now: Moment) -> Outcome {
   form = Form { candidates: @election.candidates, registered: station.registered }
 
   sent = @contacts[observer].thread.date_for(sms.sent, now)
-  @contacts[observer].thread.add(Dated { sent, received: now, reading }, form)
+  @contacts[observer].thread.add(Dated { sent, received: now, batch: @batches, reading }, form)
 
   // Strangers' texts are numbered too, so that ids stay the same when the roster is corrected.
   @contacts[observer].follow_up(@seen.size, now, @timing)
@@ -276,14 +286,16 @@ fn Tally.rule(edit self, ruling: Ruling, now: Moment) -> Outcome {
     return :bad_ruling(e.reason)
   }
 
-  // The later ruling stands, unless it's dated in the future and would outrank every correction.
-  if @decisions.get(station) is some(current) and ruling.made < current.made <= now {
-    return :bad_ruling("A later ruling stands")
-  }
-
-  @decisions[station] = Ruled { decision, made: ruling.made }
+  if not @admit(ruling, station, now) { return :bad_ruling("A later ruling stands") }
+  @decisions[station] = Ruled { decision, made: ruling.made, is_stamped: ruling.stamp is not none }
 
   // It settles only the texts that the clerk could have known about.
+  cutoff: Cutoff = if ruling.stamp is some(stamp) {
+    :batch(stamp.batches)
+  } else {
+    :time(ruling.made)
+  }
+
   form = Form {
     candidates: @election.candidates,
     registered: @election.stations[station].registered,
@@ -294,18 +306,39 @@ fn Tally.rule(edit self, ruling: Ruling, now: Moment) -> Outcome {
     invariant every at, contact in @contacts {
       if @teams[station][..done].has(at) {
         contact.thread.texts()
-          == (old @contacts)[at].thread.texts().filter(text => text.received > ruling.made)
+          == (old @contacts)[at].thread.texts().filter(text => text.is_after(cutoff))
       } else {
         contact == (old @contacts)[at]
       }
     }
 
-    @contacts[observer].thread.set_aside(ruling.made, form)
+    @contacts[observer].thread.set_aside(cutoff, form)
     @contacts[observer].follow_up(@seen.size, now, @timing)
   }
 
   if decision is :failing(mistake) { :failing_ruling(mistake) } else { :applied }
 }
+
+// Returns whether the ruling replaces the one in force, and notes it if it's the last command.
+fn Tally.admit(edit self, ruling: Ruling, station: Size, now: Moment) -> Bool {
+  claim result == not (old self).outranks(ruling, station, now)
+  claim identical(self, Tally { ..old self, commands: @commands })
+
+  if ruling.stamp is some(stamp) {
+    if @commands.get(station) is some(last) and last.follows(stamp) { return false }
+    @commands[station] = Command { serial: stamp.serial, batch: @batches }
+  }
+
+  current = @decisions.get(station) else return true
+  if current.is_stamped and ruling.stamp is not none { return true }
+
+  // The later date stands, unless it's in the future and would outrank every correction.
+  not (ruling.made < current.made <= now)
+}
+
+// Serials can be compared only while both rulings wait, so one that was made after this had been
+// taken is later whatever its serial is.
+fn Command.follows(self, stamp: Stamp) -> Bool { stamp.batches < @batch and stamp.serial < @serial }
 
 fn is_courtesy(text: Str) -> Bool {
   words = report.words_of(text.replace(".", " ").replace("!", " "))

@@ -126,7 +126,7 @@ spec fn Tally.has_heard(self, before: Tally, sms: Sms, now: Moment) -> Bool {
           before.contacts[at].thread.date_for(sms.sent, now)
         }
 
-        text = Dated { sent, received: now, reading }
+        text = Dated { sent, received: now, batch: before.batches, reading }
         @contacts[at].thread.texts() == thread.with_text(before.contacts[at].thread.texts(), text)
       } else {
         @contacts[at] == before.contacts[at]
@@ -134,18 +134,33 @@ spec fn Tally.has_heard(self, before: Tally, sms: Sms, now: Moment) -> Bool {
     }
 }
 
+// Whether a later ruling stands. Between two commands, that goes by their stamps alone. Otherwise
+// it goes by the dates, unless that of the ruling in force is yet to come.
+spec fn Tally.outranks(self, ruling: Ruling, station: Size, now: Moment) -> Bool {
+  is_overtaken = ruling.stamp is some(stamp)
+    and @commands.get(station) is some(last)
+    and stamp.batches < last.batch
+    and stamp.serial < last.serial
+  is_overtaken
+    or (@decisions.get(station) is some(current)
+      and (ruling.stamp is none or not current.is_stamped)
+      and ruling.made < current.made <= now)
+}
+
+spec fn came_after(text: Dated, ruling: Ruling) -> Bool {
+  if ruling.stamp is some(stamp) { text.batch > stamp.batches } else { text.received > ruling.made }
+}
+
 // A ruling on a known station decides it, and settles just the texts about it that were already in.
-// One that's older than the ruling in force changes nothing, unless that one's date is yet to come.
+// One that's outranked changes nothing.
 spec fn Tally.has_obeyed(self, before: Tally, ruling: Ruling, now: Moment) -> Bool {
   (station, decision) = rulings.interpret(ruling, @election) catch _ {
     return @counts_the_same_as(before)
   }
 
-  if before.decisions.get(station) is some(current) and ruling.made < current.made <= now {
-    return @counts_the_same_as(before)
-  }
+  if before.outranks(ruling, station, now) { return @counts_the_same_as(before) }
 
-  ruled = Ruled { decision, made: ruling.made }
+  ruled = Ruled { decision, made: ruling.made, is_stamped: ruling.stamp is not none }
   is_decided = every other: Size {
     @decisions.get(other) == if other == station { ruled } else { before.decisions.get(other) }
   }
@@ -155,7 +170,7 @@ spec fn Tally.has_obeyed(self, before: Tally, ruling: Ruling, now: Moment) -> Bo
     and every at, observer in @election.observers {
       if observer.station == station {
         @contacts[at].thread.texts()
-          == before.contacts[at].thread.texts().filter(text => text.received > ruling.made)
+          == before.contacts[at].thread.texts().filter(text => came_after(text, ruling))
       } else {
         @contacts[at] == before.contacts[at]
       }

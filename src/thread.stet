@@ -11,7 +11,18 @@ const max_clock_lag = 10m
 // What a station's report is checked against.
 pub data Form { candidates: [Text], registered: Count }
 
-pub data Dated { sent: Moment, received: Moment, reading: Reading }
+// It was `received` in that `batch` of the journal.
+pub data Dated { sent: Moment, received: Moment, batch: Size, reading: Reading }
+
+// A point in the worker's intake, which is a time or the end of a batch.
+pub type Cutoff = time(Moment) | batch(Size)
+
+pub fn Dated.is_after(self, cutoff: Cutoff) -> Bool {
+  match cutoff {
+    :time(until) => @received > until
+    :batch(last) => @batch > last
+  }
+}
 
 pub type Thread { history: List<Step> = [] }
   claim every at in 1..@history.size { @history[at - 1].text.sent <= @history[at].text.sent }
@@ -112,16 +123,16 @@ pub fn Thread.add(edit self, text: Dated, form: Form) {
   }
 }
 
-// Forgets the texts that had been received by that time.
-pub fn Thread.set_aside(edit self, until: Moment, form: Form) {
-  claim @texts() == (old self).texts().filter(text => text.received > until)
+// Forgets the texts that had been received by then.
+pub fn Thread.set_aside(edit self, until: Cutoff, form: Form) {
+  claim @texts() == (old self).texts().filter(text => text.is_after(until))
   claim @is_read_in_order(form)
 
   for at, step in replace(edit @history, []) {
-    invariant @texts() == (old self).texts()[..at].filter(text => text.received > until)
+    invariant @texts() == (old self).texts()[..at].filter(text => text.is_after(until))
 
     prove every kept in @texts() { kept.sent <= step.text.sent }
-    if step.text.received > until { @add(step.text, form) }
+    if step.text.is_after(until) { @add(step.text, form) }
   }
 }
 

@@ -19,7 +19,10 @@ table Sms        | text: Str {
 fn Thread.receive(edit self, second: Int, sms: Sms) {
   form = Form { candidates, registered: 500 }
   sent = Moment.from_seconds(second)
-  @add(Dated { sent, received: sent, reading: report.read_text(sms.text, "GA01", labels) }, form)
+  @add(
+    Dated { sent, received: sent, batch: 1, reading: report.read_text(sms.text, "GA01", labels) },
+    form,
+  )
 }
 
 fn thread_of(texts: [Sms]) -> Thread {

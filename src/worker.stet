@@ -32,7 +32,7 @@ const ruling_files_per_batch = 10_000
 // since the lock file can be removed. Earlier versions of the program know only the file.
 type Office { home: Folder, journal: Journal, _lock: io.Lock }
 
-type State { count: Tally, batches: Int = 0 }
+type State { count: Tally }
 
 shared port Desk = State { next_batch, apply, next_question, pause_left, totals, call_list }
 
@@ -42,10 +42,10 @@ shared port JournalTurn = semaphore.Semaphore
 // So is the call list, so that an older one never replaces a newer one.
 shared port ListTurn = semaphore.Semaphore
 
-fn State.next_batch(self) -> Int { @batches + 1 }
+fn State.next_batch(self) -> Int { @count.batches + 1 }
 
 fn State.apply(edit self, batch: Batch) -> List<Outcome> {
-  @batches += 1
+  @count.begin_batch()
   batch.events.map(event => @count.apply(event, batch.at))
 }
 
