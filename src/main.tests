@@ -962,3 +962,32 @@ test "after the clock is set back, a ruling still ends a conflict" {
     expect national() == "120 98 3 221" and calls().is_empty()
   })
 }
+
+test "a region has one row, however its name is spelled" {
+  (first, second, name) = each(("Ɔti", "ɔti", "Ɔti"), ("Accra\u{a0}", "Accra", "Accra"))
+  with_one_station(() => {
+    write_file(
+      "vote/stations.csv",
+      "station,region,registered\nGA01,{first},900\nAS01,{second},600\n",
+    )
+    drop_text("a", kofi, "GA01 {posted}")
+    stop(start_eager_worker())
+    totals = csv.rows(read_file("vote/totals.csv") else panic("the worker has started"), ',')
+    expect totals.map(row => [row[1], row[2], row[3], row[10]].join(" "))
+      == ["region coverage stations voters_missing", "{name} 50.0% 2 600", "National 50.0% 2 600"]
+  })
+}
+
+test "a region that's blank or the nation's name is refused, whatever spaces it has" {
+  region = each("National\u{a0}", "\u{a0}")
+  with_one_station(() => {
+    write_file(
+      "vote/stations.csv",
+      "station,region,registered\nGA01,Accra,900\nAS01,{region},600\n",
+    )
+    expect run_command("exclude vote GA01 --clerk Efua") == scenarios.CommandResult {
+      exit_code: 1,
+      stderr: "tally: stations.csv: AS01 needs a region\n",
+    }
+  })
+}
