@@ -1,3 +1,4 @@
+import ./holds
 import ./sample { candidates, observers, small_election, stations }
 
 test "stations and observers are found however they're spelled" {
@@ -17,6 +18,46 @@ test "a region's name in another case is the same region" {
   election = Election.read(candidates, "{stations}AS02, ASHANTI ,10\n", observers)
   expect election.regions == ["Greater Accra", "Ashanti", "Northern"]
   expect election.stations[4].region == 1
+}
+
+table Name   | text: Str {
+  capital    | "Ɔti"
+  small      | "ɔti"
+  plain      | "Oti"
+  accented   | "Bol\u{e9}"
+  decomposed | "BOLE\u{301}"
+  two_words  | "Upper East"
+  nation     | "national"
+  blank      | ""
+}
+
+table Padding | text: Str {
+  bare        | ""
+  space       | " "
+  no_break    | "\u{a0}"
+  mixed       | "\u{2003} \u{3000}"
+}
+
+test "stations share a region exactly if take would give out both for one name" (
+  first: (Padding, Name, Padding),
+  rest: List<(Padding, Name, Padding)>,
+) {
+  cells = [first] + rest
+  typed = cells.map(((before, name, after)) => "{before.text}{name.text}{after.text}")
+  lines = List.filled_by(typed.size, at => "S{at},{typed[at]},5\n").join("")
+  file = "station,region,registered\n{lines}"
+  people = "phone,name,station\n0240000001,Ama,S0\n"
+  if cells.any(((_, name, _)) => name is :nation | :blank) {
+    expect Election.read(candidates, file, people) fails BadRoster { file: "stations.csv", .. }
+    return
+  }
+
+  election = Election.read(candidates, file, people)
+  for at, station in election.stations {
+    earliest = typed.find_where(other => holds.is_same_name(other, typed[at])) else at
+    expect station.region == election.stations[earliest].region
+    expect election.regions[station.region] == cells[earliest].1.text
+  }
 }
 
 test "a candidate's code can't be mistaken for anything else" {
