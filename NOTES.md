@@ -73,6 +73,7 @@ None.
 - A ruling waits for as long as its file is in rulings/, whoever put it there. The worker removes the file only once calls.csv shows what came of it.
 - If `confirm` or `exclude` is cut short just after saving its ruling, the ruling stands, and the hold, rest, tries and note stay until it's run again.
 - Clerks' names and regions match whatever their case, in any alphabet, and spaces around them don't count. A note is signed with the name as it was typed for `release`.
+- Names that match are one region everywhere, under the roster's first spelling, without the spaces around it. A roster with a region that's blank, or matches `National`, is refused.
 - A blank name or note, or a length of time that isn't more than 0, is a wrong command line, and exits with 2.
 - `take` reads the regions and the registered voters from the roster as it is then. A listed station that's no longer in it is taken to have no voters.
 - A calls.csv from before it had `standing` is still a call list. Until the worker replaces it, `take` shows that cell empty, and chooses without it.

@@ -1,4 +1,5 @@
 # Reviews
+Of the bugs below, only 3 is still open. Questions 1 and 2 have been settled, as NOTES.md says.
 
 ## 2027-01-08, of c257f9f
 I ran the built program against a stand-in gateway. I tried covered parts along with typos, held-up

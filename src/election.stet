@@ -1,5 +1,6 @@
 // What's known before the count: the ballot, the stations, and who observes each.
 import csv
+import unicode
 import ./phone { Phone }
 import ./sheet { Count }
 
@@ -12,10 +13,12 @@ pub type Election {
   pub readonly regions: List<Text> = [],
   pub readonly stations: List<Station> = [],
   pub readonly observers: List<Observer> = [],
+  region_by_key: Map<Text, Size> = Map(),
   station_by_code: Map<Text, Size> = Map(),
   observer_by_phone: Map<Phone, Size> = Map(),
 }
   claim every station in @stations { station.region < @regions.size }
+  claim every _, at in @region_by_key { at < @regions.size }
   claim every observer in @observers { observer.station < @stations.size }
 
   // The indexes agree with the lists, so no station and no phone is listed twice.
@@ -29,6 +32,7 @@ pub type Election {
 pub const rejected_label = "REJ"
 pub const total_label = "TOTAL"
 pub const nation_name = "National"
+const nation_key: Text = unicode.name_key(nation_name)
 
 // These keep every question short enough for one SMS.
 pub const max_candidate_code = 8
@@ -100,12 +104,17 @@ fn Election.add_station(edit self, row: StationRow) {
     and code.bytes.all(byte => byte.is_letter() or byte.is_digit())
   demand(is_code, file, "'{code}' isn't 1 to {max_station_code} letters and digits")
   demand(not @station_by_code.has(code), file, "{code} is listed twice")
-  is_region = not row.region.is_empty() and not row.region.equals_no_case_ascii(nation_name)
-  demand(is_region, file, "{code} needs a region")
 
-  known = @regions.find_where(name => name.equals_no_case_ascii(row.region))
-  region = known else @regions.size
-  if known is none { @regions.push(row.region) }
+  // This is also how `take --region` compares names.
+  key = unicode.name_key(row.region)
+  demand(not key.is_blank() and key != nation_key, file, "{code} needs a region")
+
+  region = @region_by_key.get(key) else @regions.size
+  if region == @regions.size {
+    @region_by_key[key] = region
+    @regions.push(unicode.trim(row.region))
+  }
+
   @station_by_code[code] = @stations.size
   @stations.push(Station { code, region, registered: row.registered })
 }
