@@ -110,13 +110,15 @@ try:
     ruling = json.loads(next(Path("vote/rulings").iterdir()).read_text())
     for n in range(BACKLOG):
         write(f"rulings/{n}", [json.dumps({**ruling, "station": f"S{n}"})])
-    assert set(all_at_once("takes behind a backlog", take)) == largest(2 * CLERKS)
+    held = all_at_once("takes behind a backlog", take)
+    assert set(held) == largest(2 * CLERKS)
+    all_at_once("rulings behind a backlog", lambda clerk: tally(clerk, "exclude", held[clerk]))
 
     worker = start_worker()
     began = time.monotonic()
     wait_until(lambda: not os.listdir("vote/rulings"))
     print(f"the backlog was taken in {time.monotonic() - began:.1f} s")
-    assert len(rows("calls.csv")) == 2 * (STATIONS - CLERKS - BACKLOG)
+    assert len(rows("calls.csv")) == 2 * (STATIONS - 2 * CLERKS - BACKLOG)
 finally:
     worker.kill()
     worker.wait()
