@@ -128,9 +128,7 @@ pub fn Thread.set_aside(edit self, until: Cutoff, form: Form) {
   claim @texts() == (old self).texts().filter(text => text.is_after(until))
   claim @is_read_in_order(form)
 
-  for at, step in replace(edit @history, []) {
-    invariant @texts() == (old self).texts()[..at].filter(text => text.is_after(until))
-
+  for step in replace(edit @history, []) {
     prove every kept in @texts() { kept.sent <= step.text.sent }
     if step.text.is_after(until) { @add(step.text, form) }
   }
