@@ -1,12 +1,9 @@
-// Runs the real main against a gateway that enforces its limits, over generated evenings.
-import json
+// The pace of the questions, against a gateway that enforces its limits.
 import time
-import server/scenarios {
-  FakeResponse, HostProcess, PeerRequest, Peers, peer_address, start_command, wait,
-}
-import ./events { Sms }
-import ./main
-import ./sample { ama, esi, kofi, minute, yaw }
+import server/scenarios { FakeResponse, HostProcess, PeerRequest, Peers, wait }
+import ../events { Sms }
+import ../sample { ama, esi, kofi, minute, yaw }
+import ./machine { drop_texts, kill, start_worker, stop, with_election }
 
 table Status | code: Int {
   busy       | 429
@@ -58,16 +55,14 @@ with scenarios, Peers = StrictGateway {}
 
 type Ending = signal | kill | power_cut
 
-fn end(process: HostProcess, ending: Ending) {
+fn end(worker: HostProcess, ending: Ending) {
   match ending {
-    :signal => process.signal(:term)
-    :kill => process.signal(:kill)
+    :signal => return stop(worker)
+    :kill => kill(worker)
     :power_cut => scenarios.power_loss()
   }
 
-  if ending is :signal {
-    expect process.wait_for_exit(1m) == 0
-  } else if scenarios.checkpoint().at <= (Peers.replied + 10ms).ms() {
+  if scenarios.checkpoint().at <= (Peers.replied + 10ms).ms() {
     // No worker can obey a reply that it didn't live to hear and save.
     Peers.quiet_until = Moment.epoch()
   }
@@ -75,30 +70,22 @@ fn end(process: HostProcess, ending: Ending) {
 
 // Four observers need a question. The worker is restarted after each of the `runs`.
 fn play(gap: Seconds, replies: [Reply], runs: [(Seconds, Ending)]) {
-  texts = [ama, kofi, esi, yaw]
-    .map(from => json.encode(Sms { from, sent: minute(0), text: "?" }))
-    .join("\n")
-  files: [(Str, [u8])] = [
-    ("vote/candidates.csv", sample.candidates.bytes),
-    ("vote/stations.csv", sample.stations.bytes),
-    ("vote/observers.csv", sample.observers.bytes),
-    ("vote/inbox/texts", texts.bytes),
-  ]
-  settings: [Str] = ["SMS_URL={peer_address("sms")}", "SMS_TOKEN=secret"]
+  texts = [ama, kofi, esi, yaw].map(from => Sms { from, sent: minute(0), text: "?" })
   Peers.gap = 1s * gap
   Peers.replies = replies
-  scenarios.run(main.main, autostart: false, settings: settings, files: files, () => {
-    command = "run vote --text-gap {gap}s"
+  with_election(() => {
+    drop_texts("texts", texts)
+    options = "--text-gap {gap}s"
     for (length, ending) in runs {
-      process = start_command(command)
+      worker = start_worker(options)
       wait(1s * length + 500ms)
-      end(process, ending)
+      end(worker, ending)
     }
 
-    process = start_command(command)
+    worker = start_worker(options)
     wait(1s)  // Even with nothing left to ask, it has to be running before it's signaled.
     expect scenarios.becomes_true(5m, () => Peers.finished.size == 4)
-    end(process, :signal)
+    end(worker, :signal)
   })
 }
 

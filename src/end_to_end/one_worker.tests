@@ -1,34 +1,26 @@
-// Several workers on one folder, run through the real main.
-import csv
+// Only one worker carries on in a folder, however many are started.
 import io
-import json
 import sim
-import server/scenarios {
-  HostProcess, main_host, peer_address, read_file, run_command, start_command, wait, write_file,
+import server/scenarios { HostProcess, main_host, wait }
+import ../events { Sms }
+import ./machine {
+  drop_texts, exclude, national, run_worker_briefly, start_worker, stop, with_election,
 }
-import ./main
 
 with scenarios
 
 fn phone_at(station: Int) -> Text { "024{station.zero_pad(7)}" }
 
-// There are 20 stations, with an observer each.
-fn with_roster(scene: fn()) {
+// Each station has one observer.
+fn with_twenty_stations(scene: fn()) {
   stations = List.filled_by(20, at => "S{at},Accra,900\n").join("")
   observers = List.filled_by(20, at => "{phone_at(at)},Observer,S{at}\n").join("")
-  settings: [Str] = ["SMS_URL={peer_address("sms")}", "SMS_TOKEN=secret"]
-  scenarios.run(main.main, autostart: false, settings: settings, () => {
-    write_file("vote/candidates.csv", "code\nADO\nBOA\n")
-    write_file("vote/stations.csv", "station,region,registered\n{stations}")
-    write_file("vote/observers.csv", "phone,name,station\n{observers}")
-    scene()
-  })
+  with_election("station,region,registered\n{stations}", "phone,name,station\n{observers}", scene)
 }
 
 fn report_from(station: Int) {
   text = "S{station} ADO 120 BOA 98 REJ 3 TOTAL 221"
-  sms = Sms { from: phone_at(station), sent: Moment.epoch(), text }
-  write_file("vote/inbox/{station}", json.encode(sms))
+  drop_texts("{station}", [Sms { from: phone_at(station), sent: Moment.epoch(), text }])
 }
 
 fn copy_folder(from: Path, to: Path) {
@@ -56,11 +48,6 @@ fn restore() {
   })
 }
 
-fn stop(worker: HostProcess) {
-  worker.signal(:term)
-  expect worker.wait_for_exit(1m) == 0
-}
-
 // Just one of the workers may still be running, and the rest have to have said why they aren't.
 fn stop_the_survivor(workers: [HostProcess]) {
   [survivor] =
@@ -70,19 +57,10 @@ fn stop_the_survivor(workers: [HostProcess]) {
   stop(survivor)
 }
 
-// The nation's count under this heading, as a new worker finds it.
-fn recount(heading: Str) -> Text? {
-  worker = start_command("run vote")
-  wait(2s)
-  stop(worker)
-  rows = csv.rows(try read_file("vote/totals.csv"), ',')
-  (try rows.last()).get(try rows[0].find(heading))
-}
-
 test "only one worker carries on if the lock is removed, or the folder is replaced by a copy" {
   is_replaced = each(false, true)
-  with_roster(() => {
-    first = start_command("run vote")
+  with_twenty_stations(() => {
+    first = start_worker()
     wait(1500ms)
     if is_replaced {
       back_up()
@@ -91,7 +69,7 @@ test "only one worker carries on if the lock is removed, or the folder is replac
       scenarios.remove_file("vote/lock")
     }
 
-    second = start_command("run vote")
+    second = start_worker()
     for station in 0..20 {
       wait(500ms)
       report_from(station)
@@ -99,7 +77,8 @@ test "only one worker carries on if the lock is removed, or the folder is replac
 
     wait(2s)
     stop_the_survivor([first, second])
-    expect recount("accepted") == "20"
+    run_worker_briefly()
+    expect national("accepted") == "20"
   })
 }
 
@@ -109,11 +88,11 @@ type Upset = left_alone | lock_removed | copied | restored
 test "wherever a worker is when another starts, one carries on, and no text or ruling is lost" {
   set_time_limit(120s)
   (upset, operation) = (each(Upset.all), each(1..=120))
-  with_roster(() => {
-    first = start_command("run vote")
+  with_twenty_stations(() => {
+    first = start_worker()
     wait(1500ms)
     for station in 0..2 { report_from(station) }
-    expect run_command("exclude vote S19 --clerk Efua").exit_code == 0
+    exclude("S19")
     back_up()
 
     (_, second) = sim.pause_at_file_operation(
@@ -125,7 +104,7 @@ test "wherever a worker is when another starts, one carries on, and no text or r
         if upset is :copied { back_up() }
         if upset is :copied | :restored { restore() }
         report_from(2)
-        started = start_command("run vote")
+        started = start_worker()
         wait(200ms)
         report_from(3)
         started
@@ -137,6 +116,7 @@ test "wherever a worker is when another starts, one carries on, and no text or r
     report_from(4)
     wait(3s)
     stop_the_survivor([first, other])
-    expect (recount("accepted"), recount("excluded")) == ("5", "1")
+    run_worker_briefly()
+    expect national("accepted excluded") == "5|1"
   })
 }
