@@ -29,7 +29,7 @@ table Person | phone: Str       | dialed: Str    | post: Place? {
 
 table Figures | ado: Int | boa: Int | rejected: Int | total: Int {
   plain       | 10       | 20       | 1             | 31
-  swapped     | 20       | 10       | 1             | 31
+  rival       | 20       | 10       | 1             | 31
   landslide   | 300      | 0        | 7             | 307
   miscounted  | 10       | 21       | 1             | 31
 }

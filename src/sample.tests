@@ -16,6 +16,11 @@ pub const kofi = "+233240000002"
 pub const esi = "+233240000003"  // GA02
 pub const yaw = "+233240000004"  // AS01
 
+// The figures on a station's sheet, and two ways to get them wrong.
+pub const posted = "ADO 120 BOA 98 REJ 3 TOTAL 221"
+pub const swapped = "ADO 98 BOA 120 REJ 3 TOTAL 221"
+pub const wrong_sum = "ADO 120 BOA 98 REJ 3 TOTAL 222"
+
 pub fn small_election() -> Election {
   Election.read(candidates, stations, observers) catch _ { panic("the demo's roster is valid") }
 }

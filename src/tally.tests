@@ -4,9 +4,9 @@ import ./calls
 import ./holds { Book }
 import ./sample { ama, deliver, empty_tally, esi, kofi, minute }
 
-const good = "GA01 ADO 10 BOA 20 REJ 1 TOTAL 31"
-const swapped = "GA01 ADO 20 BOA 10 REJ 1 TOTAL 31"
-const wrong_sum = "GA01 ADO 10 BOA 20 REJ 1 TOTAL 13"
+const good_report = "GA01 ADO 10 BOA 20 REJ 1 TOTAL 31"
+const rival_report = "GA01 ADO 20 BOA 10 REJ 1 TOTAL 31"
+const bad_report = "GA01 ADO 10 BOA 20 REJ 1 TOTAL 13"
 
 // ADO's votes at GA01, if that station counts.
 fn Tally.counted(self) -> Int? {
@@ -15,28 +15,28 @@ fn Tally.counted(self) -> Int? {
 
 test "only a station's own observers can report on it" {
   var tally = empty_tally()
-  stranger = Sms { from: "0209999999", sent: minute(0), text: good }
+  stranger = Sms { from: "0209999999", sent: minute(0), text: good_report }
   expect tally.apply(:text(stranger), minute(0)) is :unknown_phone
   expect tally.next_question(minute(0)) is none
 
-  deliver(edit tally, 1, esi, good)
+  deliver(edit tally, 1, esi, good_report)
   expect tally.standing_of(0) is :silent and tally.standing_of(1) is :incomplete
   expect tally.next_question(minute(1))?.to == esi
 }
 
 test "a conflict takes a station out until its observers agree" {
   var tally = empty_tally()
-  deliver(edit tally, 0, ama, good)
+  deliver(edit tally, 0, ama, good_report)
   expect tally.counted() == 10
-  deliver(edit tally, 1, kofi, swapped)
+  deliver(edit tally, 1, kofi, rival_report)
   expect tally.standing_of(0) is :disputed
-  deliver(edit tally, 2, ama, swapped)
+  deliver(edit tally, 2, ama, rival_report)
   expect tally.counted() == 20
 }
 
 test "a text that's delivered again doesn't undo its correction" {
   var tally = empty_tally()
-  for text in [good, swapped, good] { deliver(edit tally, 0, ama, text) }
+  for text in [good_report, rival_report, good_report] { deliver(edit tally, 0, ama, text) }
   expect tally.counted() == 20
 }
 
@@ -64,19 +64,19 @@ test "a text that she has sent before changes nothing, however her number is spe
 
 test "a text dated in the future can still be corrected" {
   var tally = empty_tally()
-  _ = tally.apply(:text(Sms { from: ama, sent: minute(9_999_999), text: good }), minute(0))
-  deliver(edit tally, 1, ama, swapped)
+  _ = tally.apply(:text(Sms { from: ama, sent: minute(9_999_999), text: good_report }), minute(0))
+  deliver(edit tally, 1, ama, rival_report)
   expect tally.counted() == 20
 }
 
 test "a wrong date outranks a correction only if it's at most 10 minutes ahead" {
   (ahead, votes) = each((10m, 10), (10m + 1us, 20))
   var tally = empty_tally()
-  _ = tally.apply(:text(Sms { from: ama, sent: minute(0) + ahead, text: good }), minute(0))
-  deliver(edit tally, 1, ama, swapped)
+  _ = tally.apply(:text(Sms { from: ama, sent: minute(0) + ahead, text: good_report }), minute(0))
+  deliver(edit tally, 1, ama, rival_report)
   expect tally.counted() == votes
 
-  deliver(edit tally, 11, ama, swapped)
+  deliver(edit tally, 11, ama, rival_report)
   expect tally.counted() == 20
 }
 
@@ -109,13 +109,13 @@ test "texts that are at most 10 minutes ahead are read by their dates, however t
 
 test "questions go oldest first, and a correction withdraws one" {
   var tally = empty_tally()
-  deliver(edit tally, 0, kofi, wrong_sum)
-  deliver(edit tally, 1, ama, wrong_sum)
+  deliver(edit tally, 0, kofi, bad_report)
+  deliver(edit tally, 1, ama, bad_report)
   first = tally.next_question(minute(2)) else panic("two are due")
   expect first.to == kofi
   _ = tally.apply(:attempt(Attempt { to: kofi, question: first.id, delivery: :sent }), minute(2))
   expect tally.next_question(minute(2))?.to == ama
-  deliver(edit tally, 3, ama, good)
+  deliver(edit tally, 3, ama, good_report)
   expect tally.next_question(minute(3)) is none
 }
 
@@ -136,7 +136,7 @@ test "thanks need no answer, but other words do" {
 
 test "thanks with an exclamation mark aren't taken for a bad report" {
   var tally = empty_tally()
-  deliver(edit tally, 0, ama, good)
+  deliver(edit tally, 0, ama, good_report)
   deliver(edit tally, 1, ama, "Thank you!")
   expect tally.waiting_question() is none
 }
@@ -168,9 +168,9 @@ const confirmed = events.Verdict.confirm("ADO 10 BOA 20 REJ 1 TOTAL 31")
 
 test "a ruling settles a conflict and closes the station's questions" {
   var tally = empty_tally()
-  deliver(edit tally, 0, ama, good)
-  deliver(edit tally, 0, kofi, swapped)
-  deliver(edit tally, 1, kofi, wrong_sum)
+  deliver(edit tally, 0, ama, good_report)
+  deliver(edit tally, 0, kofi, rival_report)
+  deliver(edit tally, 1, kofi, bad_report)
   expect tally.apply(ruling_at(2, confirmed), minute(2)) is :applied
   expect tally.counted() == 10 and not tally.has_conflict(0)
   expect tally.next_question(minute(2)) is none
@@ -180,7 +180,7 @@ test "a report that the clerk couldn't have seen is a new conflict, but the ruli
   var tally = empty_tally()
   is_ruling_held_up = each(false, true)
   if not is_ruling_held_up { _ = tally.apply(ruling_at(2, confirmed), minute(2)) }
-  deliver(edit tally, 3, kofi, swapped)
+  deliver(edit tally, 3, kofi, rival_report)
   _ = tally.apply(ruling_at(2, confirmed), minute(4))
   expect tally.counted() == 10 and tally.has_conflict(0)
 }
@@ -227,8 +227,8 @@ test "a ruling whose figures fail, for any cause, keeps its station out and its 
   )
 
   var tally = empty_tally()
-  deliver(edit tally, 0, ama, good)
-  deliver(edit tally, 0, kofi, wrong_sum)
+  deliver(edit tally, 0, ama, good_report)
+  deliver(edit tally, 0, kofi, bad_report)
   expect tally.apply(ruling_at(1, :confirm(figures)), minute(1)) is :failing_ruling(_)
   expect tally.standing_of(0) is :disputed and tally.waiting_question() is none
 
@@ -252,7 +252,7 @@ test "a failing ruling and a good one are ranked by when they were made" {
 
 test "a ruling on an unknown station changes nothing" {
   var tally = empty_tally()
-  deliver(edit tally, 0, ama, good)
+  deliver(edit tally, 0, ama, good_report)
   stray = Ruling {
     station: "XX01",
     verdict: each(confirmed, :exclude),
@@ -445,7 +445,7 @@ test "a covered problem holds up no question, and keeps its place in line" {
   var tally = beside_kofi([top])
   deliver(edit tally, 14, esi, "hello")
   expect tally.next_question(minute(15))?.to == esi
-  deliver(edit tally, 15, kofi, good)
+  deliver(edit tally, 15, kofi, good_report)
   expect tally.next_question(minute(15))?.to == ama
 }
 

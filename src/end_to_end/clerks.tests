@@ -1,24 +1,16 @@
-// The clerks' commands, run through the real main beside a worker.
-import csv
+// How the clerks share out the calls: holds, rests, tries and notes.
 import json
 import sim
 import tasks
 import time
 import server/scenarios {
-  CommandResult, FakeResponse, HostProcess, PeerRequest, Peers, peer_address, read_file,
-  run_command, start_command, wait, write_file,
+  CommandResult, HostProcess, Peers, read_file, run_command, start_command, wait, write_file,
 }
-import ./events { Ruling, Sms }
-import ./main
-import ./sample { ama, esi, kofi, yaw }
-
-shared type FakeGateway { texted: List<Text> = [] }
-
-FakeGateway is Peers {
-  fn respond(edit self, request: PeerRequest) -> FakeResponse {
-    @texted.push(request.text_at("to"))
-    FakeResponse {}
-  }
+import ../events { Ruling }
+import ../sample { ama, esi, kofi, posted, swapped, wrong_sum, yaw }
+import ./machine {
+  FakeGateway, calls, calls_heading, cells, drop_text, kill, national, now, start_worker, stop,
+  with_election,
 }
 
 with scenarios, Peers = FakeGateway {}
@@ -41,70 +33,33 @@ const observers = """
   0240000005,Fuseini,NR01
   """
 
-const posted = "ADO 120 BOA 98 REJ 3 TOTAL 221"
-const swapped = "ADO 98 BOA 120 REJ 3 TOTAL 221"
-const wrong_sum = "ADO 120 BOA 98 REJ 3 TOTAL 222"
-
-const heading = "station,region,observer,phone,reason,problem,last_good_report,other_reports,standing,held_by,tries,note"
 const nothing = "No station to call."
+const others: List<Text> = ["Kojo", "Abena", "Akua", "Kwame"]
+const yaw_for_efua = "{calls_heading}\nAS01,Ashanti,Yaw,024 000 0004,silent,,,,silent,Efua,1,\n"
+const release_as01 = `release vote as01 --clerk Efua --note "phone off"`
+const confirm_as01 = "confirm vote AS01 \"{posted}\" --clerk Kojo"
+const in_ashanti = "--region Ashanti"
+const standings_and_votes = "accepted incomplete disputed excluded silent ADO BOA rejected ballots"
 
-fn now() -> Moment { Moment.from_ms(scenarios.checkpoint().at) }
-
-fn send(from: Str, text: Str) {
-  write_file("vote/inbox/{from}", json.encode(Sms { from, sent: now(), text }))
-}
-
-fn with_roster(scene: fn()) {
-  files: [(Str, [u8])] = [
-    ("vote/candidates.csv", sample.candidates.bytes),
-    ("vote/stations.csv", stations.bytes),
-    ("vote/observers.csv", observers.bytes),
-  ]
-  settings: [Str] = ["SMS_URL={peer_address("sms")}", "SMS_TOKEN=secret"]
-  scenarios.run(main.main, autostart: false, settings: settings, files: files, scene)
-}
-
-// Reports are due that long from now, if at all.
-fn start_worker(due_in: Duration? = -1h) -> HostProcess {
+// Starts a worker that lists each problem at once. Reports are due that long from now, if at all.
+fn start_listing(due_in: Duration? = -1h) -> HostProcess {
   option = due_in.map(length => "--reports-due {time.format(now() + length)}") else ""
-  start_command("run vote --escalate-after 1ms --text-gap 1ms {option}")
-}
-
-fn stop(worker: HostProcess) {
-  worker.signal(:term)
-  expect worker.wait_for_exit(1m) == 0
+  start_worker("--escalate-after 1ms --text-gap 1ms {option}")
 }
 
 // Waits until the worker has taken what's waiting, and listed the calls again.
-fn settle() { wait(7s) }
+fn wait_for_list() { wait(7s) }
 
 // Kofi's report counts, and Ama and Esi have been asked about theirs.
 fn with_evening(due_in: Duration? = -1h, scene: fn(HostProcess)) {
-  with_roster(() => {
-    send(kofi, "GA01 {posted}")
-    send(ama, "GA01 {wrong_sum}")
-    send(esi, "GA02 {wrong_sum}")
-    worker = start_worker(due_in)
-    settle()
+  with_election(stations, observers, () => {
+    drop_text("kofi", kofi, "GA01 {posted}")
+    drop_text("ama", ama, "GA01 {wrong_sum}")
+    drop_text("esi", esi, "GA02 {wrong_sum}")
+    worker = start_listing(due_in)
+    wait_for_list()
     scene(worker)
   })
-}
-
-// Each row of a CSV file, as its cells under those headings, with bars between them.
-fn cells(file: Str, wanted: Str) -> List<Text> {
-  rows = csv.rows(file, ',')
-  columns = wanted.words().map(name => rows[0].find(name) else panic("no column {name}"))
-  rows[1..].map(row => columns.map(at => row[at]).join("|"))
-}
-
-fn listed(wanted: Str) -> List<Text> {
-  cells(read_file("vote/calls.csv") else panic("the worker has started"), wanted)
-}
-
-fn national() -> Text {
-  totals = read_file("vote/totals.csv") else panic("the worker has started")
-  cells(totals, "accepted incomplete disputed excluded silent ADO BOA rejected ballots").last()
-    else ""
 }
 
 // Returns what `take` prints.
@@ -128,24 +83,37 @@ fn expect_refused(command: Str, words: Str) {
   expect read_file("vote/holds.json") == book
 }
 
-const others: List<Text> = ["Kojo", "Abena", "Akua", "Kwame"]
-const yaw_for_efua = "{heading}\nAS01,Ashanti,Yaw,024 000 0004,silent,,,,silent,Efua,1,\n"
+// Starts that many takes at once, and returns the clerk who was shown each station.
+fn race(clerks: Int, meanwhile: fn()) -> Map<Text, Text> {
+  running = List.filled_by(clerks, at => start_command("take vote --clerk clerk{at}"))
+  meanwhile()
+  var winners = Map<Text, Text>()
+  for at, process in running {
+    expect process.wait_for_exit(10m) == 0
+    station = station_in(process.stdout())
+    if station == nothing { continue }
+    expect not winners.has(station)
+    winners[station] = "clerk{at}"
+  }
+
+  winners
+}
 
 test "silent stations are listed, and nobody there is texted" {
   with_evening(_ => {
-    expect listed("observer reason standing held_by tries note") == [
+    expect calls("observer reason standing held_by tries note") == [
       "Ama|unanswered|accepted||0|",
       "Esi|unanswered|incomplete||0|",
       "Yaw|silent|silent||0|",
       "Fuseini|silent|silent||0|",
     ]
-    expect Peers.texted == [ama, esi]
+    expect Peers.recipients() == [ama, esi] and Peers.times.size == 2
   })
 }
 
 test "silent stations aren't listed until reports are due" {
   due_in: Duration? = each(none, 24h)
-  with_evening(due_in, _ => { expect listed("observer") == ["Ama", "Esi"] })
+  with_evening(due_in, _ => { expect calls("observer") == ["Ama", "Esi"] })
 }
 
 test "each clerk gets a station of her own, whether or not the worker is running" {
@@ -154,9 +122,9 @@ test "each clerk gets a station of her own, whether or not the worker is running
     if is_stopped { stop(worker) }
     expect shown("Efua") == yaw_for_efua
     expect others.map(clerk => takes(clerk)) == ["NR01", "GA02", "GA01", nothing]
-    if is_stopped { _ = start_worker() }
-    settle()
-    expect listed("station held_by tries")
+    if is_stopped { _ = start_listing() }
+    wait_for_list()
+    expect calls("station held_by tries")
       == ["GA01|Akua|1", "GA02|Abena|1", "AS01|Efua|1", "NR01|Kojo|1"]
   })
 }
@@ -165,27 +133,30 @@ test "a clerk keeps her station until it leaves the list" {
   with_evening(_ => {
     expect takes("Efua") == "AS01" and shown("efua", "--region Northern") == yaw_for_efua
     expect takes("Kojo", "--region accra") == "GA02"
-    send(yaw, "AS01 {posted}")
-    settle()
-    expect listed("observer") == ["Ama", "Esi", "Fuseini"] and takes("Efua") == "NR01"
+    drop_text("yaw", yaw, "AS01 {posted}")
+    wait_for_list()
+    expect calls("observer") == ["Ama", "Esi", "Fuseini"] and takes("Efua") == "NR01"
   })
 }
 
 test "a mistyped region fails even while the clerk's own station is listed" {
-  with_roster(() => {
+  with_election(stations, observers, () => {
     write_file("vote/stations.csv", "station,region,registered\nAS01,Ashanti,600\n")
     write_file("vote/observers.csv", "phone,name,station\n0240000004,Yaw,AS01\n")
-    write_file("vote/calls.csv", "{heading}\nAS01,Ashanti,Yaw,024 000 0004,silent,,,,silent,,0,\n")
+    write_file(
+      "vote/calls.csv",
+      "{calls_heading}\nAS01,Ashanti,Yaw,024 000 0004,silent,,,,silent,,0,\n",
+    )
     expect shown("Efua") == yaw_for_efua
     expect_refused("take vote --clerk Efua --region Ashnti", "Ashnti")
   })
 }
 
 test "take says why it can't" {
-  with_roster(() => {
+  with_election(stations, observers, () => {
     expect_refused("take vote --clerk Efua", "no call list")
-    _ = start_worker()
-    settle()
+    _ = start_listing()
+    wait_for_list()
     expect takes("Kojo") == "GA01"
     expect_refused("take vote --clerk {each("Efua", "Kojo")} --region Volta", "no region Volta")
     expect run_command("take vote --clerk Efua --hold 0s").exit_code == 2
@@ -197,10 +168,10 @@ test "take says why it can't" {
 }
 
 test "the list that an earlier version left can be taken from" {
-  with_roster(() => {
+  with_election(stations, observers, () => {
     row = "GA02,Accra,Esi,024 000 0003,unanswered,The text was empty,,"
-    write_file("vote/calls.csv", "{heading.cut_text(",standing").0}\n{row}\n")
-    expect shown("Efua") == "{heading}\n{row},,Efua,1,\n"
+    write_file("vote/calls.csv", "{calls_heading.cut_text(",standing").0}\n{row}\n")
+    expect shown("Efua") == "{calls_heading}\n{row},,Efua,1,\n"
   })
 }
 
@@ -211,8 +182,6 @@ test "a station that's listed is handed out, even if the roster has just lost it
     expect others.map(clerk => takes(clerk)) == ["NR01", "GA02", "AS01", "GA01"]
   })
 }
-
-const release_as01 = `release vote as01 --clerk Efua --note "phone off"`
 
 test "a station that's released comes back after its rest, with the note" {
   with_evening(_ => {
@@ -231,8 +200,8 @@ test "a station stays listed while it rests, for 15 minutes" {
     expect takes("Efua") == "AS01" and run_command(release_as01).exit_code == 0
     wait(3s)
     expect others.map(clerk => takes(clerk)) == ["NR01", "GA02", "GA01", nothing]
-    settle()
-    expect listed("observer held_by tries note")[2] == "Yaw||1|Efua: phone off"
+    wait_for_list()
+    expect calls("observer held_by tries note")[2] == "Yaw||1|Efua: phone off"
     wait(14m + 49s)
     expect takes("Efua", "--region Ashanti") == nothing
     wait(2s)
@@ -241,10 +210,10 @@ test "a station stays listed while it rests, for 15 minutes" {
 }
 
 test "only its holder can release a station, and only for the 10 minutes that she holds it" {
-  with_roster(() => {
+  with_election(stations, observers, () => {
     expect_refused(release_as01, "AS01")
-    worker = start_worker()
-    settle()
+    worker = start_listing()
+    wait_for_list()
     stop(worker)
     expect takes("Kojo") == "GA01" and takes("EFUA") == "AS01"
     expect_refused(release_as01.replace("Efua", "Kojo"), "AS01")
@@ -260,25 +229,23 @@ test "only its holder can release a station, and only for the 10 minutes that sh
   })
 }
 
-const confirm_as01 = "confirm vote AS01 \"{posted}\" --clerk Kojo"
-
 test "a ruling clears a rest, the tries and the note, but a spell off the list doesn't" {
   ruling = each(confirm_as01, "exclude vote as01 --clerk Kojo")
   with_evening(_ => {
     expect takes("Efua") == "AS01" and run_command(release_as01).exit_code == 0
-    send(yaw, "AS01 {posted}")
-    settle()
-    expect not listed("station").has("AS01") and takes("Efua") == "NR01"
-    send(yaw, "AS01 {wrong_sum}")
-    settle()
+    drop_text("yaw", yaw, "AS01 {posted}")
+    wait_for_list()
+    expect not calls("station").has("AS01") and takes("Efua") == "NR01"
+    drop_text("yaw", yaw, "AS01 {wrong_sum}")
+    wait_for_list()
     expect_refused(confirm_as01.replace("221", "222"), "TOTAL is 222")
-    expect listed("station tries note")[2] == "AS01|1|Efua: phone off"
+    expect calls("station tries note")[2] == "AS01|1|Efua: phone off"
 
     expect run_command(ruling).exit_code == 0
-    settle()
-    send(yaw, "AS01 {wrong_sum}")
-    settle()
-    expect listed("station tries note")[2] == "AS01|0|"
+    wait_for_list()
+    drop_text("yaw", yaw, "AS01 {wrong_sum}")
+    wait_for_list()
+    expect calls("station tries note")[2] == "AS01|0|"
       and takes("Kojo", "--region Ashanti") == "AS01"
   })
 }
@@ -294,8 +261,6 @@ test "only its holder can rule on a station that's held" {
   })
 }
 
-const in_ashanti = "--region Ashanti"
-
 test "a station passes from clerk to clerk, and comes back after a ruling only if it's listed" {
   with_evening(worker => {
     expect takes("Efua", "--hold 3s") == "AS01"
@@ -308,12 +273,12 @@ test "a station passes from clerk to clerk, and comes back after a ruling only i
     expect run_command(confirm_as01).exit_code == 0
     expect scenarios.consistently(7s, () => takes("Abena", in_ashanti) == nothing)
 
-    send(yaw, "AS01 {swapped}")
-    settle()
-    expect listed("observer reason standing tries held_by")[2] == "Yaw|conflict|accepted|0|"
+    drop_text("yaw", yaw, "AS01 {swapped}")
+    wait_for_list()
+    expect calls("observer reason standing tries held_by")[2] == "Yaw|conflict|accepted|0|"
     expect takes("Abena", in_ashanti) == "AS01"
     stop(worker)
-    expect national() == "2|1|0|0|2|240|196|6|442"
+    expect national(standings_and_votes) == "2|1|0|0|2|240|196|6|442"
   })
 }
 
@@ -332,7 +297,7 @@ test "a ruling keeps its station back only while it waits, whatever the worker m
       write_file("vote/rulings/mended", "{json.encode(ruling)}\n?")
       wait(1h)
       expect takes("Efua", in_ashanti) == nothing
-      worker = start_worker()
+      worker = start_listing()
       wait(1s)
       expect cells(shown("Efua", in_ashanti), "station standing") == ["AS01|disputed"]
       stop(worker)
@@ -345,7 +310,7 @@ test "wherever the worker dies as it takes a ruling, its station isn't handed ou
     stop(worker)
     expect run_command(confirm_as01).exit_code == 0
     simulate(only: [:crash, :power_loss], () => {
-      shaken = start_worker()
+      shaken = start_listing()
       wait(2s)
       shaken.signal(:kill)
     })
@@ -364,7 +329,7 @@ test "wherever a take is held up, it doesn't miss a ruling that the worker takes
       1m,
       () => takes("Abena", in_ashanti),
       _ => {
-        _ = start_worker()
+        _ = start_listing()
         wait(2s)
       },
     )
@@ -398,41 +363,24 @@ test "a hold can last an instant, or beyond the year 9999" {
   })
 }
 
-// Starts that many takes at once, and returns the clerk who was shown each station.
-fn race(clerks: Int, meanwhile: fn()) -> Map<Text, Text> {
-  running = List.filled_by(clerks, at => start_command("take vote --clerk clerk{at}"))
-  meanwhile()
-  var winners = Map<Text, Text>()
-  for at, process in running {
-    expect process.wait_for_exit(10m) == 0
-    station = station_in(process.stdout())
-    if station == nothing { continue }
-    expect not winners.has(station)
-    winners[station] = "clerk{at}"
-  }
-
-  winners
-}
-
 test "forty clerks take at once while the worker is killed and started again" {
   with_evening(first => {
     stop(first)
-    before = national()
-    second = start_worker()
-    settle()
+    before = national(standings_and_votes)
+    second = start_listing()
+    wait_for_list()
     var third = second
     winners = race(40, () => {
-      second.signal(:kill)
-      _ = second.wait_for_exit(1m)
-      third = start_worker()
+      kill(second)
+      third = start_listing()
     })
 
-    settle()
+    wait_for_list()
     expect winners.size == 4
-    expect listed("station held_by tries")
+    expect calls("station held_by tries")
       == ["GA01", "GA02", "AS01", "NR01"].map(code => "{code}|{winners[code]}|1")
     stop(third)
-    expect national() == before
+    expect national(standings_and_votes) == before
   })
 }
 
@@ -475,13 +423,13 @@ test "whatever fails during a ruling, its station's tries are cleared only if it
     expect takes("Kojo") == "AS01"
     shaken = simulate(() => run_command(confirm_as01))
     scenarios.power_loss()
-    restarted = start_worker()
-    settle()
-    is_ruled = not listed("station").has("AS01")
-    send(yaw, "AS01 {wrong_sum}")
-    settle()
+    restarted = start_listing()
+    wait_for_list()
+    is_ruled = not calls("station").has("AS01")
+    drop_text("yaw", yaw, "AS01 {wrong_sum}")
+    wait_for_list()
     stop(restarted)
-    is_cleared = listed("station tries").has("AS01|0")
+    is_cleared = calls("station tries").has("AS01|0")
     if is_cleared { expect is_ruled }
     if shaken.exit_code == 0 { expect is_cleared }
   })
