@@ -92,6 +92,7 @@ pub fn exclude(station: Str) {
 }
 
 pub const calls_heading = "station,region,observer,phone,reason,problem,last_good_report,other_reports,standing,held_by,tries,note"
+pub const call_details = "observer reason problem last_good_report other_reports"
 
 // Each row of a CSV file, as its cells under those headings, with bars between them.
 pub fn cells(file: Str, headings: Str) -> List<Text> {

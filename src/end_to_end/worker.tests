@@ -1,95 +1,52 @@
 // These tests run the real main on a simulated machine.
-import csv
 import json
 import tasks
-import server/scenarios {
-  FakeResponse, HostProcess, PeerRequest, Peers, peer_address, read_file, run_command, set_peer,
-  start_command, wait, write_file,
+import server/scenarios { HostProcess, Peers, read_file, run_command, set_peer, wait, write_file }
+import ../election { Election }
+import ./ga01 {
+  confirm_and_wait, expect_disputed, just_ga01, kofi_and_ama, report_and_wait, start_and_wait,
+  time_to_list, with_one_station,
 }
-import ./election { Election }
-import ./events { Ruling, Sms }
-import ./sample { ama, esi, kofi, yaw }
-
-data Delivered { to: Text, text: Text }
-
-// `delivered` has one text for each idempotency key. Each reply is held back for `delay`.
-shared type FakeGateway {
-  delivered: Map<Text, Delivered> = Map(),
-  times: List<Moment> = [],
-  delay: Duration = 0s,
+import ./machine {
+  Delivered, FakeGateway, call_details, calls, calls_heading, cells, confirm, drop_ruling,
+  drop_text, drop_texts, exclude, kill, national, now, published, start_worker, stop, totals,
+  with_election,
 }
-
-FakeGateway is Peers {
-  fn respond(edit self, request: PeerRequest) -> FakeResponse {
-    expect request.route == ["POST", "messages"]
-    expect request.header("authorization") == "Bearer secret"
-    key = request.header("idempotency-key") else panic("every question has a key")
-    @delivered[key] = Delivered { to: request.text_at("to"), text: request.text_at("text") }
-    @times.push(request.at)
-    FakeResponse { delay_ms: @delay.ms() }
-  }
-}
+import ../events { Ruling, Sms }
+import ../query { Timing }
+import ../sample { ama, esi, kofi, posted, swapped, wrong_sum, yaw }
+import ../tally { Tally }
 
 with scenarios, Peers = FakeGateway {}
 
-const ga01 = "GA01 ADO 10 BOA 20 REJ 1 TOTAL 31"
-
-fn with_election(scene: fn()) {
-  files: [(Str, [u8])] = [
-    ("vote/candidates.csv", sample.candidates.bytes),
-    ("vote/stations.csv", sample.stations.bytes),
-    ("vote/observers.csv", sample.observers.bytes),
-  ]
-  settings: [Str] = ["SMS_URL={peer_address("sms")}", "SMS_TOKEN=secret"]
-  scenarios.run(main, autostart: false, settings: settings, files: files, scene)
-}
-
-fn start_worker() -> HostProcess { start_command("run vote --snapshot-every 5s") }
-
-fn stop(process: HostProcess) {
-  process.signal(:term)
-  expect process.wait_for_exit(1m) == 0
-}
-
-fn drop_text(file: Str, from: Str, text: Str, ahead: Duration = 0s) {
-  sent = Moment.from_ms(scenarios.checkpoint().at) + ahead
-  write_file("vote/inbox/{file}", json.encode(Sms { from, sent, text }))
-}
-
-// The national figures for ADO, BOA, rejected ballots and all ballots.
-fn national() -> Text {
-  totals = read_file("vote/totals.csv") else return "nothing yet"
-  totals.trim().split(',').list().last_items(4).join(" ")
-}
-
 test "texts become regular snapshots" {
   with_election(() => {
-    process = start_worker()
+    worker = start_worker("--snapshot-every 5s")
     wait(1s)
-    expect national() == "0 0 0 0"
-    drop_text("a", ama, ga01)
+    expect national() == "0|0|0|0"
+    drop_text("a", ama, "GA01 {posted}")
     drop_text("b", esi, "GA02 ADO 1 BOA 1 REJ 1 TOTAL 4")
     drop_text("c", "0209999999", "NR01 ADO 1 BOA 1 REJ 1 TOTAL 3")
     wait(6s)
-    expect national() == "10 20 1 31" and read_file("vote/inbox/a") is none
-    expect process.stderr().contains("0209999999")
-    stop(process)
+    expect national() == "120|98|3|221" and read_file("vote/inbox/a") is none
+    expect worker.stderr().contains("0209999999")
+    stop(worker)
   })
 }
 
 test "each snapshot is kept under its time" {
   with_election(() => {
-    process = start_worker()
+    worker = start_worker("--snapshot-every 5s")
     wait(1s)
-    first = read_file("vote/totals.csv") else panic("the worker has started")
-    drop_text("a", ama, ga01)
+    first = published("totals.csv")
+    drop_text("a", ama, "GA01 {posted}")
     wait(6s)
-    stop(process)
-    latest = read_file("vote/totals.csv") else panic("the worker has started")
+    stop(worker)
+    latest = published("totals.csv")
     expect first != latest
-    for totals in [first, latest] {
-      as_of = csv.rows(totals, ',')[1][0].replace(":", "")
-      expect read_file("vote/snapshots/{as_of}.csv") == totals
+    for snapshot in [first, latest] {
+      as_of = cells(snapshot, "as_of")[0].replace(":", "")
+      expect published("snapshots/{as_of}.csv") == snapshot
     }
   })
 }
@@ -97,49 +54,49 @@ test "each snapshot is kept under its time" {
 test "a report's parts are joined across a power cut, and stopping publishes them" {
   with_election(() => {
     drop_text("a", yaw, "AS01 1/2 ADO 5 BOA 6")
-    _ = start_worker()
+    _ = start_worker("--snapshot-every 5s")
     wait(2s)
     scenarios.power_loss()
 
-    process = start_worker()
+    worker = start_worker("--snapshot-every 5s")
     wait(1s)
     drop_text("b", yaw, "AS01 2/2 REJ 0 TOTAL 11")
     wait(2s)
-    stop(process)
-    expect national() == "5 6 0 11"
+    stop(worker)
+    expect national() == "5|6|0|11"
   })
 }
 
 test "an observer who's added to the roster needn't send again" {
   with_election(() => {
-    drop_text("a", "0209999999", ga01)
-    first = start_worker()
+    drop_text("a", "0209999999", "GA01 {posted}")
+    first = start_worker("--snapshot-every 5s")
     wait(2s)
     stop(first)
     write_file("vote/observers.csv", "{sample.observers}0209999999,Abena,GA01\n")
-    second = start_worker()
+    second = start_worker("--snapshot-every 5s")
     wait(2s)
-    expect national() == "10 20 1 31"
+    expect national() == "120|98|3|221"
     stop(second)
   })
 }
 
 test "a full disk stops the worker, and the text stays in the inbox" {
   with_election(() => {
-    process = start_worker()
+    worker = start_worker("--snapshot-every 5s")
     wait(1500ms)
-    drop_text("a", ama, ga01)
+    drop_text("a", ama, "GA01 {posted}")
     scenarios.set_disk_fault(:full)
-    expect process.wait_for_exit(1m) == 1 and read_file("vote/inbox/a") is not none
+    expect worker.wait_for_exit(1m) == 1 and read_file("vote/inbox/a") is not none
   })
 }
 
 test "it says why it can't start" {
   with_election(() => {
-    process = start_worker()
+    worker = start_worker("--snapshot-every 5s")
     wait(1s)
     expect run_command("run vote").stderr == "tally: another worker is using this folder\n"
-    stop(process)
+    stop(worker)
 
     expect run_command("run vote --snapshot-every 0s").exit_code == 2
     expect run_command("run elsewhere").exit_code == 1
@@ -150,19 +107,17 @@ test "it says why it can't start" {
   })
 }
 
-fn recipients() -> List<Text> { Peers.delivered.values().map(question => question.to) }
-
 test "a wrong sum is questioned, and the correction counts" {
   with_election(() => {
-    drop_text("a", ama, "GA01 ADO 10 BOA 2 REJ 1 TOTAL 31")
-    process = start_worker()
+    drop_text("a", ama, "GA01 {wrong_sum}")
+    worker = start_worker("--snapshot-every 5s")
     wait(10s)
-    expect recipients() == [ama] and national() == "0 0 0 0"
-    expect Peers.delivered.values()[0].text.contains("add up to 13, but TOTAL is 31")
-    drop_text("b", ama, ga01)
+    expect Peers.recipients() == [ama] and national() == "0|0|0|0"
+    expect Peers.delivered.values()[0].text.contains("add up to 221, but TOTAL is 222")
+    drop_text("b", ama, "GA01 {posted}")
     wait(10s)
-    expect Peers.times.size == 1 and national() == "10 20 1 31"
-    stop(process)
+    expect Peers.times.size == 1 and national() == "120|98|3|221"
+    stop(worker)
   })
 }
 
@@ -170,11 +125,11 @@ test "a wrong sum is questioned, and the correction counts" {
 fn asked_around_change(text: Str, file: Str, contents: Str) -> List<Text> {
   with_election(() => {
     drop_text("a", esi, text)
-    first = start_worker()
+    first = start_worker("--snapshot-every 5s")
     wait(4s)
     stop(first)
     write_file("vote/{file}", contents)
-    second = start_worker()
+    second = start_worker("--snapshot-every 5s")
     wait(4s)
     stop(second)
   })
@@ -213,24 +168,24 @@ test "after any change to the roster, she's asked just once about the problem th
 test "a missing part is asked for only after the wait" {
   with_election(() => {
     drop_text("a", yaw, "AS01 1/2 ADO 5 BOA 6")
-    process = start_command("run vote --part-wait 20s")
+    worker = start_worker("--part-wait 20s")
     wait(19s)
-    expect recipients().is_empty()
+    expect Peers.recipients().is_empty()
     wait(3s)
-    expect recipients() == [yaw]
-    stop(process)
+    expect Peers.recipients() == [yaw]
+    stop(worker)
   })
 }
 
 test "questions keep their distance, even across a restart" {
   with_election(() => {
     for at, from in [yaw, ama, esi] { drop_text("{at}", from, "hello") }
-    first = start_worker()
+    first = start_worker("--snapshot-every 5s")
     wait(2500ms)
     stop(first)
-    second = start_worker()
+    second = start_worker("--snapshot-every 5s")
     wait(10s)
-    expect recipients() == [yaw, ama, esi] and Peers.times.size == 3
+    expect Peers.recipients() == [yaw, ama, esi] and Peers.times.size == 3
     for at in 1..3 { expect Peers.times[at] - Peers.times[at - 1] >= 2s }
     stop(second)
   })
@@ -241,15 +196,15 @@ test "a broken gateway holds up only the questions, and each arrives once in the
   with_election(() => {
     set_peer("sms", fault)
     drop_text("a", esi, "hello")
-    process = start_worker()
+    worker = start_worker("--snapshot-every 5s")
     wait(3s)
-    drop_text("b", ama, ga01)
+    drop_text("b", ama, "GA01 {posted}")
     wait(3s)
-    expect national() == "10 20 1 31"
+    expect national() == "120|98|3|221"
     set_peer("sms", :ok)
     wait(1m)
-    expect recipients() == [esi]
-    stop(process)
+    expect Peers.recipients() == [esi]
+    stop(worker)
   })
 }
 
@@ -258,21 +213,15 @@ test "a gateway that asks for a pause gets one" {
     busy = scenarios.Behavior { response: :status(429), headers: [("retry-after", "60")] }
     scenarios.set_peer_behavior("sms", busy)
     for from in [ama, esi] { drop_text(from, from, "hello") }
-    process = start_worker()
+    worker = start_worker("--snapshot-every 5s")
     wait(3s)
     set_peer("sms", :ok)
     wait(55s)
-    expect recipients().is_empty()
+    expect Peers.recipients().is_empty()
     wait(10s)
-    expect recipients() == [esi, ama]
-    stop(process)
+    expect Peers.recipients() == [esi, ama]
+    stop(worker)
   })
-}
-
-// Each call on the clerks' list, as a name and a reason.
-fn calls() -> List<Text> {
-  listed = read_file("vote/calls.csv") else panic("the worker has started")
-  csv.rows(listed, ',')[1..].map(row => "{row[2]} {row[4]}")
 }
 
 test "the clerks get an undeliverable question at once, and an unanswered one later" {
@@ -280,88 +229,87 @@ test "the clerks get an undeliverable question at once, and an unanswered one la
   with_election(() => {
     set_peer("sms", refusal)
     for from in [ama, esi] { drop_text(from, from, "hello") }
-    process = start_command("run vote --escalate-after 1m")
+    worker = start_worker("--escalate-after 1m")
     wait(3s)
     set_peer("sms", :ok)
     wait(50s)
-    expect calls() == ["Ama undeliverable"] and recipients() == [esi]
+    expect calls() == ["Ama|undeliverable"] and Peers.recipients() == [esi]
     wait(15s)
-    expect calls() == ["Ama undeliverable", "Esi unanswered"]
-    stop(process)
+    expect calls() == ["Ama|undeliverable", "Esi|unanswered"]
+    stop(worker)
   })
 }
 
 test "a restart doesn't put off the clerks' call, or repeat the question" {
   with_election(() => {
     drop_text("a", esi, "hello")
-    _ = start_command("run vote --escalate-after 1m")
+    _ = start_worker("--escalate-after 1m")
     wait(40s)
     scenarios.power_loss()
-    process = start_command("run vote --escalate-after 1m")
+    worker = start_worker("--escalate-after 1m")
     wait(17s)
     expect calls().is_empty()
     wait(10s)
-    expect calls() == ["Esi unanswered"] and Peers.times.size == 1
-    stop(process)
+    expect calls() == ["Esi|unanswered"] and Peers.times.size == 1
+    stop(worker)
   })
 }
 
 test "a clock that's set back hides neither a correction nor a problem" {
   with_election(() => {
-    drop_text("a", ama, ga01)
+    drop_text("a", ama, "GA01 {posted}")
     drop_text("b", esi, "hello")
-    process = start_command("run vote --escalate-after 1m")
+    worker = start_worker("--escalate-after 1m")
     wait(10s)
-    sent = Moment.from_ms(scenarios.checkpoint().at)
+    sent = now()
     scenarios.move_clock(-24h)
-    correction = Sms { from: ama, sent, text: "GA01 ADO 20 BOA 10 REJ 1 TOTAL 31" }
-    write_file("vote/inbox/c", json.encode(correction))
+    correction = Sms { from: ama, sent, text: "GA01 {swapped}" }
+    drop_texts("c", [correction])
     wait(1m)
-    stop(process)
-    expect (national(), calls()) == ("20 10 1 31", ["Esi unanswered"])
+    stop(worker)
+    expect (national(), calls()) == ("98|120|3|221", ["Esi|unanswered"])
   })
 }
 
-const confirm_ga01 = `confirm vote GA01 "ADO 20 BOA 10 REJ 1 TOTAL 31" --clerk Efua`
-
 test "a clerk settles a conflict, and can take the station out again" {
   with_election(() => {
-    drop_text("a", ama, ga01)
-    drop_text("b", kofi, "GA01 ADO 20 BOA 10 REJ 1 TOTAL 31")
-    process = start_worker()
+    drop_text("a", ama, "GA01 {posted}")
+    drop_text("b", kofi, "GA01 {swapped}")
+    worker = start_worker("--snapshot-every 5s")
     wait(7s)
-    expect calls() == ["Ama conflict", "Kofi conflict"] and national() == "0 0 0 0"
+    expect calls() == ["Ama|conflict", "Kofi|conflict"] and national() == "0|0|0|0"
 
-    expect run_command(confirm_ga01).stdout == "The ruling on GA01 is saved for the worker.\n"
+    expect run_command("confirm vote GA01 \"{swapped}\" --clerk Efua").stdout
+      == "The ruling on GA01 is saved for the worker.\n"
     wait(7s)
-    expect calls().is_empty() and national() == "20 10 1 31"
+    expect calls().is_empty() and national() == "98|120|3|221"
 
-    expect run_command("exclude vote GA01 --clerk Efua").exit_code == 0
+    exclude("GA01")
     wait(7s)
-    expect calls().is_empty() and national() == "0 0 0 0"
-    stop(process)
+    expect calls().is_empty() and national() == "0|0|0|0"
+    stop(worker)
   })
 }
 
 test "a text and a ruling that come back after a crash don't undo their corrections" {
   sent = Moment.epoch() + 123_456us
-  text = json.encode(Sms { from: ama, sent, text: ga01 })
-  correction = json.encode(Sms { from: ama, sent, text: "GA01 ADO 20 BOA 10 REJ 1 TOTAL 31" })
-  ruling = json.encode(Ruling { station: "GA02", verdict: :exclude, clerk: "Efua", made: sent })
+  text = Sms { from: ama, sent, text: "GA01 {posted}" }
+  correction = Sms { from: ama, sent, text: "GA01 {swapped}" }
+  ruling = Ruling { station: "GA02", verdict: :exclude, clerk: "Efua", made: sent }
   with_election(() => {
-    write_file("vote/inbox/a", "{text}\n{correction}")
-    write_file("vote/rulings/0", ruling)
-    expect run_command(confirm_ga01.replace("GA01", "GA02")).exit_code == 0
-    _ = start_worker()
+    drop_texts("a", [text, correction])
+    drop_ruling("0", ruling)
+    confirm("GA02", swapped)
+    _ = start_worker("--snapshot-every 5s")
     wait(2s)
     scenarios.power_loss()
 
-    write_file("vote/inbox/z", text)
-    write_file("vote/rulings/z", ruling)
-    process = start_worker()
+    drop_texts("z", [text])
+    drop_ruling("z", ruling)
+    worker = start_worker("--snapshot-every 5s")
     wait(2s)
-    stop(process)
-    expect national() == "40 20 2 62"
+    stop(worker)
+    expect national() == "196|240|6|442"
     expect read_file("vote/inbox/z") is none and read_file("vote/rulings/z") is none
   })
 }
@@ -370,36 +318,37 @@ test "rulings that wait for the worker are taken in the order that they were mad
   with_election(() => {
     for votes in 1..=20 {
       figures = "ADO {votes} BOA 0 REJ 0 TOTAL {votes}"
-      expect run_command("confirm vote GA01 \"{figures}\" --clerk Efua").exit_code == 0
+      confirm("GA01", figures)
     }
 
-    process = start_worker()
+    worker = start_worker("--snapshot-every 5s")
     wait(2s)
-    stop(process)
-    expect national() == "20 0 0 20"
+    stop(worker)
+    expect national() == "20|0|0|20"
   })
 }
 
 test "an old ruling that's put back doesn't undo a newer one" {
   old_ruling = Ruling { station: "GA01", verdict: :exclude, clerk: "Efua", made: Moment.epoch() }
   with_election(() => {
-    expect run_command(confirm_ga01).exit_code == 0
-    process = start_worker()
+    confirm("GA01", swapped)
+    worker = start_worker("--snapshot-every 5s")
     wait(2s)
-    write_file("vote/rulings/mended", json.encode(old_ruling))
+    drop_ruling("mended", old_ruling)
     wait(2s)
-    stop(process)
-    expect national() == "20 10 1 31"
-    expect process.stderr().contains("ignored a ruling on GA01 by Efua")
+    stop(worker)
+    expect national() == "98|120|3|221"
+    expect worker.stderr().contains("ignored a ruling on GA01 by Efua")
   })
 }
 
 test "a clerk's slip is refused on the spot" {
   with_election(() => {
-    expect run_command(confirm_ga01.replace("31", "13")) == scenarios.CommandResult {
-      exit_code: 1,
-      stderr: "tally: The votes and REJ add up to 31, but TOTAL is 13, so nothing was saved\n",
-    }
+    expect run_command("confirm vote GA01 \"{wrong_sum}\" --clerk Efua")
+      == scenarios.CommandResult {
+        exit_code: 1,
+        stderr: "tally: The votes and REJ add up to 221, but TOTAL is 222, so nothing was saved\n",
+      }
 
     expect run_command("exclude vote XX01 --clerk Efua").stderr.contains("no station XX01")
     expect run_command("exclude vote GA01").exit_code == 2
@@ -413,131 +362,86 @@ test "whatever fails while everyone works at once, nothing is lost or counted tw
     drop_text("a", yaw, "AS01 1/2 ADO 500 BOA 0")
     drop_text("b", yaw, "AS01 2/2 REJ 0 TOTAL 500")
     drop_text("c", esi, "GA02 ADO 1 BOA 1 REJ 1 TOTAL 4")
-    expect run_command(confirm_ga01).exit_code == 0
+    confirm("GA01", swapped)
 
     simulate(() => {
-      shaken = start_worker()
+      shaken = start_worker("--snapshot-every 5s")
       wait(3s)
       shaken.signal(:term)
       _ = shaken.wait_for_exit(1m)
     })
 
-    process = start_command("run vote")
+    worker = start_worker()
     wait(40s)
-    stop(process)
-    expect national() == "520 10 1 531" and recipients() == [esi]
+    stop(worker)
+    expect national() == "598|120|3|721" and Peers.recipients() == [esi]
   })
 }
 
 test "two clerks and an observer can all act at once" {
   with_election(() => {
-    process = start_worker()
+    worker = start_worker("--snapshot-every 5s")
     simulate(only: [], () => {
       _ = tasks.all(
-        () => { expect run_command(confirm_ga01).exit_code == 0 },
-        () => {
-          expect run_command(confirm_ga01.replace("GA01", "GA02")).exit_code == 0
-        },
+        () => confirm("GA01", swapped),
+        () => confirm("GA02", swapped),
         () => drop_text("a", yaw, "AS01 ADO 500 BOA 0 REJ 0 TOTAL 500"),
       )
       wait(3s)
     })
 
-    expect scenarios.becomes_true(30s, () => national() == "540 20 2 562")
-    stop(process)
+    expect scenarios.becomes_true(30s, () => national() == "696|240|6|942")
+    stop(worker)
 
     // The journal has to tell the same story.
-    restarted = start_worker()
+    restarted = start_worker("--snapshot-every 5s")
     wait(1s)
     stop(restarted)
-    expect national() == "540 20 2 562"
+    expect national() == "696|240|6|942"
   })
 }
 
 test "a signal while it's starting isn't an error" {
   with_election(() => {
     scenarios.set_disk_fault(:slow(2s))
-    process = start_worker()
+    worker = start_worker("--snapshot-every 5s")
     wait(1s)
-    stop(process)
-    expect process.stderr() == ""
+    stop(worker)
+    expect worker.stderr() == ""
   })
 }
 
-const posted = "ADO 120 BOA 98 REJ 3 TOTAL 221"
-const swapped = "ADO 98 BOA 120 REJ 3 TOTAL 221"
 const larger = "ADO 220 BOA 98 REJ 3 TOTAL 321"
-const wrong_sum = "ADO 120 BOA 98 REJ 3 TOTAL 222"
-
-const kofi_and_ama = "phone,name,station\n{kofi},Kofi,GA01\n{ama},Ama,GA01\n"
-
-fn set_register(voters: Int) {
-  write_file("vote/stations.csv", "station,region,registered\nGA01,Greater Accra,{voters}\n")
-}
-
-// An election with just GA01, which has 500 voters.
-fn with_one_station(scene: fn()) {
-  with_election(() => {
-    set_register(500)
-    write_file("vote/observers.csv", kofi_and_ama)
-    scene()
-  })
-}
-
-// Starts a worker whose problems are overdue at once, and waits until it has published.
-fn start_eager_worker() -> HostProcess {
-  process = start_command("run vote --snapshot-every 1s --escalate-after 1ms")
-  wait(7s)
-  process
-}
-
-// These two wait until the worker has published what came of it.
-fn send(from: Str, figures: Str) {
-  drop_text("text", from, "GA01 {figures}")
-  wait(9s)  // It may take 3 s to be read and asked about, and 5 s more to be listed.
-}
-
-fn confirm(figures: Str) {
-  expect run_command("confirm vote GA01 \"{figures}\" --clerk Efua").exit_code == 0
-  wait(7s)
-}
-
-// Each row of the clerks' list, as its observer and the cells from its reason to the other reports.
-fn call_rows() -> List<List<Text>> {
-  listed = read_file("vote/calls.csv") else panic("the worker has started")
-  csv.rows(listed, ',')[1..].map(row => [row[2]] + row[4..8])
-}
 
 test "a clerk sees the good report that her ruling will overrule" {
   with_one_station(() => {
-    process = start_eager_worker()
-    send(kofi, posted)
-    send(ama, wrong_sum)
-    expect national() == "120 98 3 221"
-    expect read_file("vote/calls.csv")?.lines().first()
-      == "station,region,observer,phone,reason,problem,last_good_report,other_reports,standing,held_by,tries,note"
+    worker = start_and_wait()
+    report_and_wait(kofi, posted)
+    report_and_wait(ama, wrong_sum)
+    expect national() == "120|98|3|221"
+    expect published("calls.csv").lines().first() == calls_heading
 
     mistake = "The votes and REJ add up to 221, but TOTAL is 222"
-    expect call_rows() == [["Ama", "unanswered", mistake, "", "Kofi: {posted}"]]
+    expect calls(call_details) == ["Ama|unanswered|{mistake}||Kofi: {posted}"]
 
-    confirm(swapped)
-    expect national() == "98 120 3 221" and call_rows().is_empty()
-    stop(process)
+    confirm_and_wait(swapped)
+    expect national() == "98|120|3|221" and calls().is_empty()
+    stop(worker)
   })
 }
 
 test "each row of a conflict has the other observers' reports, in the roster's order" {
   with_one_station(() => {
     write_file("vote/observers.csv", "{kofi_and_ama}{yaw},Yaw,GA01\n")
-    process = start_eager_worker()
-    send(ama, swapped)
-    send(kofi, posted)
-    expect call_rows() == [
-      ["Kofi", "conflict", "", posted, "Ama: {swapped}"],
-      ["Ama", "conflict", "", swapped, "Kofi: {posted}"],
-      ["Yaw", "conflict", "", "", "Kofi: {posted}; Ama: {swapped}"],
+    worker = start_and_wait()
+    report_and_wait(ama, swapped)
+    report_and_wait(kofi, posted)
+    expect calls(call_details) == [
+      "Kofi|conflict||{posted}|Ama: {swapped}",
+      "Ama|conflict||{swapped}|Kofi: {posted}",
+      "Yaw|conflict|||Kofi: {posted}; Ama: {swapped}",
     ]
-    stop(process)
+    stop(worker)
   })
 }
 
@@ -545,19 +449,19 @@ test "each row of a conflict has the other observers' reports, in the roster's o
 // count, before a restart and after it.
 fn expect_swapped_counts(texts: [(Str, Duration)]) {
   with_one_station(() => {
-    process = start_eager_worker()
+    worker = start_and_wait()
     for (figures, ahead) in texts {
       drop_text("text", kofi, "GA01 {figures}", ahead)
       wait(2s)
     }
 
-    stop(process)
-    expect national() == "98 120 3 221" and call_rows().is_empty()
+    stop(worker)
+    expect national() == "98|120|3|221" and calls().is_empty()
 
     // By now, every date has passed.
     wait(2h)
-    stop(start_eager_worker())
-    expect national() == "98 120 3 221" and call_rows().is_empty()
+    stop(start_and_wait())
+    expect national() == "98|120|3|221" and calls().is_empty()
   })
 }
 
@@ -569,54 +473,48 @@ test "a report that's dated an hour ahead is still replaced by its correction" {
   expect_swapped_counts([(posted, 1h), (swapped, 0s)])
 }
 
-fn restart_with_register(process: HostProcess, voters: Int) -> HostProcess {
-  stop(process)
-  set_register(voters)
-  start_eager_worker()
-}
-
-fn expect_disputed(voters: Int) {
-  totals = csv.rows(read_file("vote/totals.csv") else panic("the worker has started"), ',')
-  cells = ["disputed", "voters_missing"].map(heading => totals[1].get(try totals[0].find(heading)))
-  expect cells == ["1", "{voters}"] and national() == "0 0 0 0"
+fn restart_with_register(worker: HostProcess, voters: Int) -> HostProcess {
+  stop(worker)
+  write_file("vote/stations.csv", just_ga01(voters))
+  start_and_wait()
 }
 
 const over_register = "The ruling fails: TOTAL is 321, but only 300 voters are registered"
 
 test "an overruled report doesn't come back when the clerk's figures stop passing" {
   with_one_station(() => {
-    first = start_eager_worker()
-    send(kofi, posted)
-    confirm(larger)
+    first = start_and_wait()
+    report_and_wait(kofi, posted)
+    confirm_and_wait(larger)
     second = restart_with_register(first, 300)
     expect_disputed(300)
-    expect call_rows()
-      == [["Kofi", "conflict", over_register, "", ""], ["Ama", "conflict", over_register, "", ""]]
+    expect calls(call_details)
+      == ["Kofi|conflict|{over_register}||", "Ama|conflict|{over_register}||"]
 
     expect second.stderr().contains("a ruling on GA01 by Efua fails")
 
-    send(ama, swapped)
+    report_and_wait(ama, swapped)
     expect_disputed(300)
-    expect call_rows() == [
-      ["Kofi", "conflict", over_register, "", "Ama: {swapped}"],
-      ["Ama", "conflict", over_register, swapped, ""],
+    expect calls(call_details) == [
+      "Kofi|conflict|{over_register}||Ama: {swapped}",
+      "Ama|conflict|{over_register}|{swapped}|",
     ]
 
-    confirm(swapped)
-    expect national() == "98 120 3 221" and call_rows().is_empty()
+    confirm_and_wait(swapped)
+    expect national() == "98|120|3|221" and calls().is_empty()
     stop(second)
   })
 }
 
 test "a ruling that stops passing doesn't revive an earlier one, and counts once it passes again" {
   with_one_station(() => {
-    first = start_eager_worker()
-    confirm(posted)
-    confirm(larger)
+    first = start_and_wait()
+    confirm_and_wait(posted)
+    confirm_and_wait(larger)
     second = restart_with_register(first, 300)
     expect_disputed(300)
     third = restart_with_register(second, 500)
-    expect national() == "220 98 3 321" and call_rows().is_empty()
+    expect national() == "220|98|3|321" and calls().is_empty()
     stop(third)
   })
 }
@@ -633,12 +531,12 @@ test "a byte-order mark doesn't lose the first text or ruling of a file" {
 
   with_one_station(() => {
     write_file("vote/{file}", "\u{feff}{line}\n")
-    process = start_eager_worker()
-    stop(process)
-    expect national() == "120 98 3 221"
+    worker = start_and_wait()
+    stop(worker)
+    expect national() == "120|98|3|221"
 
     // Whatever goes to rejected/ is logged.
-    expect read_file("vote/{file}") is none and process.stderr() == ""
+    expect read_file("vote/{file}") is none and worker.stderr() == ""
   })
 }
 
@@ -650,39 +548,35 @@ const ask_for_second_half = Delivered {
 }
 
 fn start_chasing(part_wait: Str = "1s") -> HostProcess {
-  start_command("run vote --snapshot-every 1s --part-wait {part_wait} --escalate-after 1s")
+  start_worker("--snapshot-every 1s --part-wait {part_wait} --escalate-after 1s")
 }
 
 fn while_chasing(part_wait: Str = "1s", scene: fn(HostProcess)) {
-  with_one_station(() => {
-    set_register(900)
-    scene(start_chasing(part_wait))
-  })
+  with_one_station(900, () => scene(start_chasing(part_wait)))
 }
 
 // Kofi's report counts, and Ama's first part agrees with it.
 fn with_covered_part(scene: fn(HostProcess)) {
-  while_chasing(process => {
-    send(kofi, posted)
-    send(ama, first_half)
-    expect national() == "120 98 3 221" and calls().is_empty() and Peers.times.is_empty()
-    scene(process)
+  while_chasing(worker => {
+    report_and_wait(kofi, posted)
+    report_and_wait(ama, first_half)
+    expect national() == "120|98|3|221" and calls().is_empty() and Peers.times.is_empty()
+    scene(worker)
   })
 }
 
 fn expect_ama_chased(question: Delivered) {
   expect Peers.delivered.values() == [question] and Peers.times.size == 1
-  expect calls() == ["Ama unanswered"]
+  expect calls() == ["Ama|unanswered"]
 }
 
 test "a covered problem isn't chased, even after a kill" {
-  with_covered_part(process => {
-    process.signal(:kill)
-    _ = process.wait_for_exit(1m)
+  with_covered_part(worker => {
+    kill(worker)
     restarted = start_chasing()
     wait(7s)
     stop(restarted)
-    expect national() == "120 98 3 221" and calls().is_empty() and Peers.times.is_empty()
+    expect national() == "120|98|3|221" and calls().is_empty() and Peers.times.is_empty()
   })
 }
 
@@ -695,76 +589,64 @@ test "a part that differs is chased, and so is a short report with no part numbe
   (text, question) =
     each(("1/2 ADO 98 BOA 120", ask_for_second_half), ("ADO 120 BOA 98", ask_for_figures))
   while_chasing(_ => {
-    send(kofi, posted)
-    send(ama, text)
+    report_and_wait(kofi, posted)
+    report_and_wait(ama, text)
     expect_ama_chased(question)
   })
 }
 
 test "a covered part is kept, and joined with the rest" {
   with_covered_part(_ => {
-    send(ama, "2/2 REJ 4 TOTAL 222")
+    report_and_wait(ama, "2/2 REJ 4 TOTAL 222")
     expect_disputed(900)
-    expect calls() == ["Kofi conflict", "Ama conflict"] and Peers.times.is_empty()
+    expect calls() == ["Kofi|conflict", "Ama|conflict"] and Peers.times.is_empty()
   })
 }
 
 test "a missing part is chased once her colleague corrects his figures" {
   with_covered_part(_ => {
-    send(kofi, swapped)
-    expect national() == "98 120 3 221"
+    report_and_wait(kofi, swapped)
+    expect national() == "98|120|3|221"
     expect_ama_chased(ask_for_second_half)
   })
 }
 
 test "her row goes when a colleague's report covers her problem" {
   while_chasing("1h", _ => {
-    send(ama, first_half)
-    expect calls() == ["Ama not_texted"]
-    send(kofi, posted)
+    report_and_wait(ama, first_half)
+    expect calls() == ["Ama|not_texted"]
+    report_and_wait(kofi, posted)
     expect calls().is_empty() and Peers.times.is_empty()
   })
 }
 
 test "a question that had gone out before it was covered stays with the clerks" {
   while_chasing(_ => {
-    send(ama, first_half)
-    send(kofi, posted)
+    report_and_wait(ama, first_half)
+    report_and_wait(kofi, posted)
     expect_ama_chased(ask_for_second_half)
   })
 }
 
 test "a clerk's figures cover a missing part" {
   while_chasing(_ => {
-    confirm(posted)
-    send(ama, first_half)
-    expect national() == "120 98 3 221" and calls().is_empty() and Peers.times.is_empty()
+    confirm_and_wait(posted)
+    report_and_wait(ama, first_half)
+    expect national() == "120|98|3|221" and calls().is_empty() and Peers.times.is_empty()
   })
 }
 
 test "a missing part is chased at a station that's excluded" {
   while_chasing(_ => {
-    expect run_command("exclude vote GA01 --clerk Efua").exit_code == 0
+    exclude("GA01")
     wait(3s)
-    send(ama, first_half)
+    report_and_wait(ama, first_half)
     expect_ama_chased(ask_for_second_half)
   })
 }
 
 const other_first_half = "1/2 ADO 98 BOA 120"
 const second_half = "2/2 REJ 3 TOTAL 221"
-
-// Writes these texts to one file, dated a millisecond apart.
-fn drop_texts(from: Str, texts: [Text]) {
-  now = Moment.from_ms(scenarios.checkpoint().at)
-  lines = List.filled_by(texts.size, at => json.encode(Sms {
-    from,
-    sent: now + 1ms * at,
-    text: texts[at],
-  }))
-
-  write_file("vote/inbox/texts", lines.join("\n"))
-}
 
 test "a missing part is chased if any earlier text of hers was unreadable or differed" {
   evenings: List<(List<List<Text>>, Text)> = [
@@ -775,13 +657,18 @@ test "a missing part is chased if any earlier text of hers was unreadable or dif
   ]
   (files, missing) = each(evenings)
   while_chasing(_ => {
-    send(kofi, posted)
+    report_and_wait(kofi, posted)
     for texts in files {
-      drop_texts(ama, texts)
-      wait(9s)
+      drop_texts("texts", List.filled_by(texts.size, at => Sms {
+        from: ama,
+        sent: now() + 1ms * at,
+        text: texts[at],
+      }))
+
+      wait(time_to_list)
     }
 
-    expect national() == "120 98 3 221" and calls() == ["Ama unanswered"]
+    expect national() == "120|98|3|221" and calls() == ["Ama|unanswered"]
     expect Peers.delivered.values().last() == Delivered {
       to: ama,
       text: "GA01: Still missing {missing}. Please send each missing part.",
@@ -791,38 +678,37 @@ test "a missing part is chased if any earlier text of hers was unreadable or dif
 
 test "a reply that's ignored doesn't keep a missing part from being covered" {
   while_chasing(_ => {
-    send(kofi, posted)
+    report_and_wait(kofi, posted)
     drop_text("reply", ama, "OK")
     wait(3s)
-    send(ama, first_half)
-    expect national() == "120 98 3 221" and calls().is_empty() and Peers.times.is_empty()
+    report_and_wait(ama, first_half)
+    expect national() == "120|98|3|221" and calls().is_empty() and Peers.times.is_empty()
   })
 }
 
 test "once she's been asked, she's listed until she has no problem, whatever is missing" {
   while_chasing(_ => {
-    send(ama, "1/3 ADO 120")
-    send(kofi, posted)
-    send(ama, "2/3 BOA 98")
+    report_and_wait(ama, "1/3 ADO 120")
+    report_and_wait(kofi, posted)
+    report_and_wait(ama, "2/3 BOA 98")
     expect_ama_chased(Delivered {
       to: ama,
       text: "GA01: Still missing 2/3, 3/3. Please send each missing part.",
     })
 
-    send(ama, "3/3 REJ 3 TOTAL 221")
+    report_and_wait(ama, "3/3 REJ 3 TOTAL 221")
     expect calls().is_empty() and Peers.times.size == 1
   })
 }
 
 test "a question stays with the clerks if the worker is killed before the gateway replies" {
-  while_chasing(process => {
+  while_chasing(worker => {
     Peers.delay = 8s
     drop_text("a", ama, "GA01 {first_half}")
     expect scenarios.becomes_true(10s, () => Peers.times.size == 1)
     drop_text("b", kofi, "GA01 {posted}")
     wait(3s)
-    process.signal(:kill)
-    _ = process.wait_for_exit(1m)
+    kill(worker)
     _ = start_chasing()
     wait(1m)
     expect_ama_chased(ask_for_second_half)
@@ -845,63 +731,49 @@ test "a covered problem is listed exactly if any question may have reached her" 
   set_time_limit(120s)
   tries = [each(Try.all), each(Try.all)]
   while_chasing(first => {
-    var process = first
+    var worker = first
     for at, ending in tries {
       set_peer("sms", ending.response)
-      send(ama, ["1/3 ADO 120", "2/3 BOA 98"][at])
+      report_and_wait(ama, ["1/3 ADO 120", "2/3 BOA 98"][at])
       set_peer("sms", :status(503), optional: true)
-      if ending is :killed { process.signal(:kill) }
+      if ending is :killed { worker.signal(:kill) }
       if ending is :power_cut { scenarios.power_loss() }
-      if process.wait_for_exit(10s) is not none { process = start_chasing() }
+      if worker.wait_for_exit(10s) is not none { worker = start_chasing() }
     }
 
-    send(kofi, posted)
+    report_and_wait(kofi, posted)
     set_peer("sms", :ok, optional: true)
     texted = Peers.times.size
     wait(1m)
     expect Peers.times.size == texted
     expect calls()
-      == if tries.any(ending => ending.may_reach_her) { ["Ama unanswered"] } else { List() }
+      == if tries.any(ending => ending.may_reach_her) { ["Ama|unanswered"] } else { List() }
   })
 }
 
 test "files that wait together are read in the order that they were written" {
   (first_ahead, second_ahead) = each((0m, 0m), (60m, 62m))
   with_one_station(() => {
-    now = Moment.from_ms(scenarios.checkpoint().at)
-    write_file("vote/inbox/9.jsonl", json.encode(Sms {
-      from: kofi,
-      sent: now + first_ahead,
-      text: "GA01 {posted}",
-    }))
-
+    first = Sms { from: kofi, sent: now() + first_ahead, text: "GA01 {posted}" }
+    second = Sms { from: kofi, sent: now() + second_ahead, text: "GA01 {swapped}" }
+    drop_texts("9.jsonl", [first])
     wait(2s)
-    write_file("vote/inbox/10.jsonl", json.encode(Sms {
-      from: kofi,
-      sent: now + second_ahead,
-      text: "GA01 {swapped}",
-    }))
-
-    stop(start_eager_worker())
-    expect national() == "98 120 3 221"
+    drop_texts("10.jsonl", [second])
+    stop(start_and_wait())
+    expect national() == "98|120|3|221"
   })
 }
 
 test "a report that comes again from another spelling of his number doesn't undo its correction" {
   with_one_station(() => {
-    process = start_eager_worker()
+    worker = start_and_wait()
     for (from, figures) in [("0240000002", posted), ("0240000002", swapped), (kofi, posted)] {
-      write_file("vote/inbox/text", json.encode(Sms {
-        from,
-        sent: Moment.epoch(),
-        text: "GA01 {figures}",
-      }))
-
+      drop_texts("text", [Sms { from, sent: Moment.epoch(), text: "GA01 {figures}" }])
       wait(3s)
     }
 
-    stop(process)
-    expect national() == "98 120 3 221" and calls().is_empty()
+    stop(worker)
+    expect national() == "98|120|3|221" and calls().is_empty()
   })
 }
 
@@ -920,46 +792,44 @@ test "a question in an older journal isn't asked again because of a duplicate be
       )
     }
 
-    stop(start_eager_worker())
-    expect calls() == ["Ama unanswered"] and Peers.times.is_empty()
+    stop(start_and_wait())
+    expect calls() == ["Ama|unanswered"] and Peers.times.is_empty()
   })
 }
 
 test "after the clock is set back, a clerk's correction still replaces her ruling" {
   (is_first_taken, lull) = (each(false, true), each(0m, 10m))
   with_one_station(() => {
-    confirm(posted)
-    if is_first_taken { stop(start_eager_worker()) }
+    confirm_and_wait(posted)
+    if is_first_taken { stop(start_and_wait()) }
     scenarios.move_clock(-5m)
-    confirm(swapped)
+    confirm_and_wait(swapped)
     wait(lull)
-    stop(start_eager_worker())
-    expect national() == "98 120 3 221"
+    stop(start_and_wait())
+    expect national() == "98|120|3|221"
   })
 }
 
 test "after the clock is set back, a ruling doesn't swallow a later report" {
   with_election(() => {
-    confirm(posted)
-    for _ in 0..40 {
-      expect run_command("exclude vote GA02 --clerk Efua").exit_code == 0
-    }
+    confirm_and_wait(posted)
+    for _ in 0..40 { exclude("GA02") }
 
     scenarios.move_clock(-5m)
     drop_text("a", ama, "GA01 {swapped}")
-    stop(start_eager_worker())
-    expect national() == "120 98 3 221" and calls() == ["Ama conflict", "Kofi conflict"]
+    stop(start_and_wait())
+    expect national() == "120|98|3|221" and calls() == ["Ama|conflict", "Kofi|conflict"]
   })
 }
 
 test "after the clock is set back, a ruling still ends a conflict" {
   with_one_station(() => {
-    _ = start_eager_worker()
-    send(kofi, posted)
-    send(ama, swapped)
+    _ = start_and_wait()
+    report_and_wait(kofi, posted)
+    report_and_wait(ama, swapped)
     scenarios.move_clock(-5m)
-    confirm(posted)
-    expect national() == "120 98 3 221" and calls().is_empty()
+    confirm_and_wait(posted)
+    expect national() == "120|98|3|221" and calls().is_empty()
   })
 }
 
@@ -971,10 +841,9 @@ test "a region has one row, however its name is spelled" {
       "station,region,registered\nGA01,{first},900\nAS01,{second},600\n",
     )
     drop_text("a", kofi, "GA01 {posted}")
-    stop(start_eager_worker())
-    totals = csv.rows(read_file("vote/totals.csv") else panic("the worker has started"), ',')
-    expect totals.map(row => [row[1], row[2], row[3], row[10]].join(" "))
-      == ["region coverage stations voters_missing", "{name} 50.0% 2 600", "National 50.0% 2 600"]
+    stop(start_and_wait())
+    expect totals("region coverage stations voters_missing")
+      == ["{name}|50.0%|2|600", "National|50.0%|2|600"]
   })
 }
 
