@@ -152,6 +152,35 @@ test "a mistyped region fails even while the clerk's own station is listed" {
   })
 }
 
+test "two clerks work through a list with every command, while the worker is stopped" {
+  roster = "station,region,registered\nOT01,Ɔti,1200\nAS01,Ashanti,600\nGA01,Accra,900\n"
+  people = """
+    phone,name,station
+    0240000001,Kofi,GA01
+    0240000002,Ama,GA01
+    0240000003,Esi,OT01
+    0240000004,Yaw,AS01
+    """
+  rows: List<Text> = [
+    "OT01,Ɔti,Esi,024 000 0003,unanswered,Still missing 2/2,{posted},,accepted",
+    "AS01,Ashanti,Yaw,024 000 0004,silent,,,,silent",
+    "GA01,Accra,Kofi,024 000 0001,conflict,,{posted},Ama: {swapped},disputed",
+    "GA01,Accra,Ama,024 000 0002,conflict,,{swapped},Kofi: {posted},disputed",
+  ]
+  with_election(roster, people, () => {
+    write_file("vote/calls.csv", "{calls_heading}\n" + rows.map(row => "{row},,0,\n").join(""))
+    expect shown("Efua") == "{calls_heading}\n{rows[2]},Efua,1,\n{rows[3]},Efua,1,\n"
+    expect_refused("exclude vote GA01 --clerk Kojo", "Efua")
+    expect run_command(`release vote ga01 --clerk EFUA --note "both phones off"`)
+      == CommandResult { stdout: "GA01 is released.\n" }
+    expect_refused(`confirm vote AS01 "ADO 300 BOA 300 REJ 1 TOTAL 601" --clerk Kojo`, "600")
+    expect run_command(`confirm vote as01 "total=600, rej=0; boa:300 ado 300." --clerk Kojo`)
+      == CommandResult { stdout: "The ruling on AS01 is saved for the worker.\n" }
+    expect shown("Kojo", "--region ɔti") == "{calls_heading}\n{rows[0]},Kojo,1,\n"
+    expect shown("Efua") == "{nothing}\n"
+  })
+}
+
 test "take says why it can't" {
   with_election(stations, observers, () => {
     expect_refused("take vote --clerk Efua", "no call list")
