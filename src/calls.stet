@@ -93,7 +93,10 @@ fn problems(count: Tally, observer: Size) -> List<Text> {
     found.push("The ruling fails: {wording.describe(mistake)}")
   }
 
-  if count.contacts[observer].query is some(open) { found.push(wording.describe(open.problem)) }
+  if count.contacts[observer].query is some(open) {
+    found.push(wording.describe(open.current.problem))
+  }
+
   found
 }
 
@@ -167,9 +170,9 @@ spec fn is_owed_a_call(count: Tally, observer: Int, now: Moment) -> Bool {
   open = count.contacts[observer].query else return false
   is_recent = open.opened <= now < open.opened + count.timing.escalate_after
   if count.has_cover(observer) {
-    open.reach is not :not_asked and not is_recent
+    open.asked is not :no and not is_recent
   } else {
-    open.delivery is :refused or not is_recent
+    open.current.status is :refused or not is_recent
   }
 }
 
@@ -185,7 +188,7 @@ spec fn has_cause(count: Tally, call: Call, now: Moment) -> Bool {
     and count.contacts[call.observer].thread.problem() is not none
     and if count.has_cover(call.observer) {
       call.reason is :unanswered
-        and count.contacts[call.observer].query?.reach is some(:trying | :asked)
+        and count.contacts[call.observer].query?.asked is some(:unless_attempt_fails | :yes)
     }
 }
 
@@ -200,7 +203,7 @@ fn reason_to_call(has_conflict: Bool, is_late: Bool, own: Reason?) -> Reason? {
 fn own_reason(count: Tally, observer: Size, now: Moment) -> Reason? {
   // A question that goes unanswered always reaches the clerks, whatever she or others have sent.
   claim if count.contacts[observer].query is some(open)
-      and open.reach is not :not_asked
+      and open.asked is not :no
       and now >= open.opened + count.timing.escalate_after {
     result is not none
   }
@@ -211,7 +214,7 @@ fn own_reason(count: Tally, observer: Size, now: Moment) -> Reason? {
   }
 
   if not open.needs_clerk(now, count.timing) { return none }
-  match open.delivery {
+  match open.current.status {
     :waiting => :not_texted
     :sent => :unanswered
     :refused => :undeliverable

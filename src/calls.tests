@@ -1,4 +1,4 @@
-import ./events { Attempt, Ruling, Sending }
+import ./events { AttemptEnd, AttemptStart, Ruling }
 import ./query
 import ./sample { ama, deliver, empty_tally, kofi, minute, yaw }
 
@@ -63,13 +63,13 @@ test "a station's rows are read back just as they're listed, whatever is in thei
 const counted = "GA01 ADO 10 BOA 20 REJ 1 TOTAL 31"
 const agreeing_part = "GA01 1/2 ADO 10 BOA 20"
 
-fn ask_ama(edit count: Tally, at: Int, delivery: query.Delivery) {
+fn ask_ama(edit count: Tally, at: Int, delivery: events.Delivery) {
   question = count.next_question(minute(at)) else panic("she's due a question")
-  _ = count.apply(:attempt(Attempt { to: ama, question: question.id, delivery }), minute(at))
+  _ = count.apply(:attempt_end(AttemptEnd { to: ama, question: question.id, delivery }), minute(at))
 }
 
 test "a covered problem is listed only if its question had already gone out" {
-  delivery = each(query.Delivery.all)
+  delivery = each(events.Delivery.all)
   var count = empty_tally()
   deliver(edit count, 0, ama, agreeing_part)
   ask_ama(edit count, 3, delivery)
@@ -92,7 +92,7 @@ test "a slow reply about a problem that has ended doesn't list her for the next 
   var count = empty_tally()
   deliver(edit count, 0, ama, "hello")
   question = count.next_question(minute(0)) else panic("she's due a question")
-  _ = count.apply(:sending(Sending { to: ama }), minute(0))
+  _ = count.apply(:attempt_start(AttemptStart { to: ama }), minute(0))
   ruling = Ruling {
     station: "GA01",
     verdict: :confirm(counted[5..]),
@@ -102,7 +102,10 @@ test "a slow reply about a problem that has ended doesn't list her for the next 
 
   _ = count.apply(:ruling(ruling), minute(1))
   deliver(edit count, 2, ama, agreeing_part)
-  _ = count.apply(:attempt(Attempt { to: ama, question: question.id, delivery: :sent }), minute(2))
+  _ = count.apply(
+    :attempt_end(AttemptEnd { to: ama, question: question.id, delivery: :sent }),
+    minute(2),
+  )
   expect rows(count, 99) == ""
 }
 

@@ -2,17 +2,20 @@
 import json { Json }
 import time
 import ./phone { Phone }
-import ./query { Delivery }
 
 // A text as the gateway delivers it. `sent` is the network's timestamp.
 pub data Sms { from: Text, sent: Moment, text: Text }
 
-// A question is about to be sent. Older journals don't have these.
-pub data Sending { to: Text }
+// An *attempt* is one request to the gateway to text a question. It's journaled as it begins, and
+// again as it ends. Older journals have only the end.
+pub data AttemptStart { to: Text }
 
-// How an attempt to send a question ended. It's in doubt if the gateway may have got the question,
-// but never replied. `pause` is the gateway's Retry-After. Older journals have no `text`.
-pub data Attempt {
+// `refused` means that the gateway won't deliver to this phone. Any other failure may be put right.
+pub type Delivery = failed | sent | refused
+
+// An attempt is in doubt if the gateway may have got the question, but never replied. `pause` is
+// the gateway's Retry-After. Older journals have no `text`.
+pub data AttemptEnd {
   to: Text,
   question: Size,
   text: Text? = none,
@@ -30,14 +33,22 @@ pub data Stamp { serial: Int, batches: Size }
 // One that was written by hand, or by an earlier version, has no stamp.
 pub data Ruling { station: Text, verdict: Verdict, clerk: Text, made: Moment, stamp: Stamp? = none }
 
-pub type Event = text(Sms) | sending(Sending) | attempt(Attempt) | ruling(Ruling)
+pub type Event = text(Sms) | attempt_start(AttemptStart) | attempt_end(AttemptEnd) | ruling(Ruling)
 
 pub data Batch { at: Moment, events: List<Event> }
 
 pub Sms is Json
 pub Ruling is Json
-pub Event is Json { tag = :member("type") }
 pub Batch is Json { is_saved = true }
+
+// The journal keeps the names that these cases were first saved under.
+pub Event is Json {
+  tag = :member("type")
+  attempt_start as "sending"
+  attempt_end as "attempt"
+}
+
+pub Delivery is Json { failed as "waiting" }
 
 // What a text and its duplicates have in common. Gateways spell a number in several ways.
 pub fn Sms.identity(self) -> (Phone, Moment, Text)? { (try Phone.read(@from), @sent, @text) }

@@ -1,7 +1,7 @@
 // Sends questions through the SMS gateway.
 import json
 import web
-import ./query { Delivery }
+import ./events { Delivery }
 import ./tally { Question }
 
 pub type Gateway { api: web.Client }
@@ -32,7 +32,7 @@ pub fn Gateway.send(self, question: Question) -> Receipt {
 
       // Any other failure, such as a wrong token, isn't about this text and may be put right.
       is_refused = reply.status() is some(400 | 422)
-      if is_refused { :refused } else { :waiting }
+      if is_refused { :refused } else { :failed }
     }
   }
 

@@ -1,5 +1,5 @@
 import system { FakeDisk }
-import ./events { Attempt, Sms }
+import ./events { AttemptEnd, Sms }
 import ./sample { ama, minute }
 
 with Fs, Disk, FileInfo, FileControl = FakeDisk.new()
@@ -29,7 +29,8 @@ test "an attempt that was saved before pauses were is still read" {
   save_batches(0)
   attempt = `{"type":"attempt","to":"+233240000001","question":1,"delivery":"sent"}`
   io.save("journal/000000001.json", `{"at":"1970-01-01T00:00:00Z","events":[` + attempt + "]\}")
-  expect replayed()[0].events == [:attempt(Attempt { to: ama, question: 1, delivery: :sent })]
+  expect replayed()[0].events
+    == [:attempt_end(AttemptEnd { to: ama, question: 1, delivery: :sent })]
 }
 
 test "a missing or damaged batch isn't skipped" {

@@ -3,9 +3,9 @@ import csv
 import time
 import ./calls
 import ./election { Election }
-import ./events { Attempt, Ruling, Sms, Verdict }
+import ./events { AttemptEnd, Delivery, Ruling, Sms, Verdict }
 import ./holds { Book }
-import ./query { Delivery, Timing }
+import ./query { Timing }
 import ./snapshot
 import ./tally { Tally }
 
@@ -70,13 +70,14 @@ fn Version.mistake_at(self, place: Place) -> Text? {
 }
 
 // An observer's open problem. `since` is when she last had none, and `changed` is when it became
-// this mistake. `told` is the last mistake that the gateway sent or refused, and which it did.
+// this mistake. `outcome` is none until the gateway has sent or refused it. `told` is the last
+// mistake that the gateway sent or refused, and which it did.
 data Trouble {
   mistake: Text,
   since: Moment,
   changed: Moment,
   due: Moment,
-  delivery: Delivery = :waiting,
+  outcome: Delivery?,
   texts: Int,
   told: (Text, Delivery)?,
 }
@@ -136,8 +137,8 @@ fn Page.complain(edit self, mistake: Str, now: Moment, wait: Duration) {
   since = @trouble?.since else now
   texts = @trouble?.texts else 0
   told = copy @trouble?.told
-  delivery: Delivery = if told is some((same, how)) and same == mistake { how } else { :waiting }
-  @trouble = Trouble { mistake, since, changed: now, due: now + wait, delivery, texts, told }
+  outcome: Delivery? = if told is some((same, how)) and same == mistake { how } else { none }
+  @trouble = Trouble { mistake, since, changed: now, due: now + wait, outcome, texts, told }
 }
 
 // `pages` has the observers who have sent something since their station's last ruling.
@@ -160,16 +161,19 @@ fn Model.ask(edit self, delivery: Delivery, now: Moment) -> (Person, Trouble)? {
   (_, _, first) = try @pages
     .filter_map((person, page) => {
       open = try page.trouble
-      is_due = open.delivery is :waiting and open.texts < 3 and open.due <= now
+      is_due = open.outcome is none and open.texts < 3 and open.due <= now
       if is_due and not @is_covered(person) { (open.due, open.changed, Int(person)) } else { none }
     })
     .min()
 
   edit trouble = @pages[Person.all[first]].trouble else panic("she's due a question")
-  trouble.delivery = delivery
   trouble.due = now + 30s
   if delivery is :sent { trouble.texts += 1 }
-  if delivery is not :waiting { trouble.told = (trouble.mistake, delivery) }
+  if delivery is not :failed {
+    trouble.outcome = delivery
+    trouble.told = (trouble.mistake, delivery)
+  }
+
   (Person.all[first], trouble)
 }
 
@@ -279,10 +283,10 @@ fn Model.call(self, person: Person, now: Moment) -> Map<Text, Text>? {
 }
 
 fn Trouble.reason(self, now: Moment) -> Str? {
-  if @delivery is :refused { return "undeliverable" }
-  if @delivery is :waiting and @texts == 3 { return "not_texted" }
+  if @outcome is some(:refused) { return "undeliverable" }
+  if @outcome is none and @texts == 3 { return "not_texted" }
   if now - @since < 30m { return none }
-  if @delivery is :sent { "unanswered" } else { "not_texted" }
+  if @outcome is some(:sent) { "unanswered" } else { "not_texted" }
 }
 
 fn empty_tally() -> Tally {
@@ -350,12 +354,15 @@ fn Evening.ask(edit self, delivery: Delivery) {
   expect person.post is some(place)
     and question.text.starts_with("{place.code}: {trouble.mistake}. ")
 
-  // A question keeps its key from one try to the next, and shares it with no other.
+  // A question keeps its key from one attempt to the next, and shares it with no other.
   asked = (person, trouble.changed)
   expect @keys.all((key, other) => (key == question.key) == (other == asked))
   @keys[question.key] = asked
 
-  _ = @count.apply(:attempt(Attempt { to: question.to, question: question.id, delivery }), @now)
+  _ = @count.apply(
+    :attempt_end(AttemptEnd { to: question.to, question: question.id, delivery }),
+    @now,
+  )
 }
 
 fn Evening.compare(self) {

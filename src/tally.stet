@@ -1,7 +1,7 @@
 // The state of the count. It uses no ports: events and the time are passed in.
 import crc
 import ./election { Election }
-import ./events { Attempt, Event, Ruling, Sms, Stamp }
+import ./events { AttemptEnd, Event, Ruling, Sms, Stamp }
 import ./phone { Phone }
 import ./query { Query, Timing }
 import ./report { Problem }
@@ -42,7 +42,7 @@ pub type Tally {
   claim every at, contact in @contacts { contact.thread.is_read_in_order(form_for(@election, at)) }
 
   // Every problem is being chased, and nothing else is.
-  claim every contact in @contacts { contact.query?.problem == contact.thread.problem() }
+  claim every contact in @contacts { contact.query?.current.problem == contact.thread.problem() }
 
   // A station's team is all of its observers, each once, and nobody else.
   claim every team in @teams {
@@ -81,7 +81,7 @@ pub type Outcome =
   | bad_ruling(reason: Text)
   | failing_ruling(Problem)
 
-// `key` is the same each time that this question is tried, even after a restart.
+// `key` is the same for every attempt at this question, even after a restart.
 pub data Question { id: Size, key: Text, to: Text, text: Text }
 
 // A reply made of only these words isn't a report, and needs no answer.
@@ -133,7 +133,7 @@ pub fn Tally.apply(edit self, event: Event, now: Moment) -> Outcome {
 
   claim if is_new and event is :text(sms) { @has_heard(old self, sms, now) }
   claim if is_new and event is :ruling(ruling) { @has_obeyed(old self, ruling, now) }
-  claim if event is :sending(_) | :attempt(_) { @counts_the_same_as(old self) }
+  claim if event is :attempt_start(_) | :attempt_end(_) { @counts_the_same_as(old self) }
   claim @keeps_deadlines(old self, now)
 
   // Whatever its figures are, a ruling on a known station is in force unless a later one stands.
@@ -156,8 +156,8 @@ pub fn Tally.apply(edit self, event: Event, now: Moment) -> Outcome {
   match event {
     :text(sms) => @receive(sms, now)
     :ruling(ruling) => @rule(ruling, now)
-    :sending(sending) => @note_sending(sending.to)
-    :attempt(attempt) => @note_attempt(attempt, now)
+    :attempt_start(attempt) => @start_attempt(attempt.to)
+    :attempt_end(attempt) => @end_attempt(attempt, now)
   }
 }
 
@@ -208,7 +208,7 @@ pub fn Tally.is_covered(self, observer: Size) -> Bool {
   claim result == @has_cover(observer)
 
   contact = @contacts[observer]
-  contact.query?.problem is some(:missing_parts(_, _))
+  contact.query?.current.problem is some(:missing_parts(_, _))
     and contact.thread.sheet() is none
     and @standing_of(@election.observers[observer].station) is :accepted(counted)
     and contact.thread.agrees_with(counted, @election.candidates)
@@ -236,19 +236,19 @@ pub fn Tally.next_question(self, now: Moment) -> Question? {
     }
 
     open = contact.query else continue
-    if oldest is some((_, best)) and (best.ask_at, best.id) <= (open.ask_at, open.id) { continue }
+    if oldest is some((_, best)) and best.place_in_line() <= open.place_in_line() { continue }
     if open.is_due(now) and not @is_covered(at) { oldest = (at, open) }
   }
 
   (at, due) = try oldest
   observer = @election.observers[at]
   to = observer.phone.number
-  text = wording.question(@election.stations[observer.station].code, due.problem)
+  text = wording.question(@election.stations[observer.station].code, due.current.problem)
 
   // One ruling can raise a question for each of a station's observers, with the same id. And under
   // a corrected roster, the same id can stand for other words.
-  key = "{due.opened.ms()}-{due.id}-{to.trim_prefix("+")}-{crc.crc32(0, text)}"
-  Question { id: due.id, key, to, text }
+  key = "{due.opened.ms()}-{due.current.id}-{to.trim_prefix("+")}-{crc.crc32(0, text)}"
+  Question { id: due.current.id, key, to, text }
 }
 
 // How much longer the gateway wants to be left alone. A clock that's set back can't add to it.
@@ -347,11 +347,11 @@ fn is_courtesy(text: Str) -> Bool {
 
 fn Contact.follow_up(edit self, question_id: Size, now: Moment, timing: Timing) {
   // Every problem is being chased, and nothing else is.
-  claim @query?.problem == @thread.problem()
+  claim @query?.current.problem == @thread.problem()
 
   // Its deadline runs from when the trouble began.
   claim if @query is some(open) { open.opened == ((old @query)?.opened else now) }
-  claim if @query is some(open) { open.reach == ((old @query)?.reach else :not_asked) }
+  claim if @query is some(open) { open.asked == ((old @query)?.asked else :no) }
 
   problem = @thread.problem() else {
     @query = none
@@ -365,22 +365,18 @@ fn Contact.follow_up(edit self, question_id: Size, now: Moment, timing: Timing) 
   }
 }
 
-fn Tally.note_sending(edit self, to: Str) -> Outcome {
+fn Tally.start_attempt(edit self, to: Str) -> Outcome {
   observer = @election.find_observer(to) else return :unknown_phone
-  if edit @contacts[observer].query is some(open) { open.begin_try() }
+  if edit @contacts[observer].query is some(open) { open.start_attempt() }
   :applied
 }
 
-fn Tally.note_attempt(edit self, attempt: Attempt, now: Moment) -> Outcome {
+fn Tally.end_attempt(edit self, attempt: AttemptEnd, now: Moment) -> Outcome {
   @pause = Pause { began: now, length: attempt.pause }
   observer = @election.find_observer(attempt.to) else return :unknown_phone
   code = @election.stations[@election.observers[observer].station].code
   if edit @contacts[observer].query is some(open) {
-    open.end_try(attempt.question, attempt.delivery is :sent or attempt.is_in_doubt)
-
-    // A question that went out under an earlier roster may not be the one that she needs now.
-    is_outdated = attempt.text is some(text) and text != wording.question(code, open.problem)
-    open.note_attempt(if is_outdated { none } else { attempt.question }, attempt.delivery, now)
+    open.end_attempt(attempt, wording.question(code, open.current.problem), now)
   }
 
   :applied

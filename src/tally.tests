@@ -113,7 +113,10 @@ test "questions go oldest first, and a correction withdraws one" {
   deliver(edit tally, 1, ama, bad_report)
   first = tally.next_question(minute(2)) else panic("two are due")
   expect first.to == kofi
-  _ = tally.apply(:attempt(Attempt { to: kofi, question: first.id, delivery: :sent }), minute(2))
+  _ = tally.apply(
+    :attempt_end(AttemptEnd { to: kofi, question: first.id, delivery: :sent }),
+    minute(2),
+  )
   expect tally.next_question(minute(2))?.to == ama
   deliver(edit tally, 3, ama, good_report)
   expect tally.next_question(minute(3)) is none
@@ -121,8 +124,8 @@ test "questions go oldest first, and a correction withdraws one" {
 
 test "the gateway's pause runs down, and a clock that's set back doesn't lengthen it" {
   var tally = empty_tally()
-  attempt = Attempt { to: each(ama, "0209999999"), question: 1, delivery: :waiting, pause: 5m }
-  _ = tally.apply(:attempt(attempt), minute(10))
+  attempt = AttemptEnd { to: each(ama, "0209999999"), question: 1, delivery: :failed, pause: 5m }
+  _ = tally.apply(:attempt_end(attempt), minute(10))
   expect [-999, 10, 12, 15, 999].map(at => tally.pause_left(minute(at))) == [5m, 5m, 3m, 0s, 0s]
 }
 
@@ -295,12 +298,8 @@ fn expect_settled(tally: Tally, figures: Str = "ADO 120 BOA 98 REJ 3 TOTAL 221")
 }
 
 test "a report that's sent again in full isn't mixed with an old part" {
-  attempts: List<List<Str>> = [
-    [bottom_swapped],
-    [bottom_wrong_sum],
-    ["1/2 ADO 12O", bottom_swapped],
-  ]
-  expect_settled(tally_of(each(attempts) + [top, bottom], each(false, true)))
+  cases: List<List<Str>> = [[bottom_swapped], [bottom_wrong_sum], ["1/2 ADO 12O", bottom_swapped]]
+  expect_settled(tally_of(each(cases) + [top, bottom], each(false, true)))
 }
 
 test "a report in three parts can be sent again in full" {
@@ -319,8 +318,8 @@ test "a report that's sent again in full is questioned about its own mistake" {
 test "the same mistake again gets no new text, even if it's sent in parts" {
   var tally = tally_of([top, bottom_wrong_sum], false)
   question = tally.next_question(minute(10)) else panic("the sum is wrong")
-  delivery = each(query.Delivery.sent, :refused)
-  _ = tally.apply(:attempt(Attempt { to: ama, question: question.id, delivery }), minute(10))
+  delivery = each(events.Delivery.sent, :refused)
+  _ = tally.apply(:attempt_end(AttemptEnd { to: ama, question: question.id, delivery }), minute(10))
   listed = calls.render(tally, Book(), minute(12))
 
   deliver(edit tally, 11, ama, "GA01 {top}")
@@ -375,7 +374,10 @@ test "two questions that one ruling raises have keys of their own" {
   for to in [ama, kofi] {
     question = tally.next_question(minute(9)) else panic("both have a part missing")
     expect question.to == to and keys.add(question.key)
-    _ = tally.apply(:attempt(Attempt { to, question: question.id, delivery: :sent }), minute(9))
+    _ = tally.apply(
+      :attempt_end(AttemptEnd { to, question: question.id, delivery: :sent }),
+      minute(9),
+    )
   }
 }
 
@@ -387,7 +389,7 @@ fn beside_kofi(parts: [Str]) -> Tally {
 }
 
 test "a missing part isn't chased if the parts that are in agree with what counts" {
-  attempts: List<List<Str>> = [
+  cases: List<List<Str>> = [
     [top],
     [bottom],
     ["1/2"],
@@ -395,11 +397,11 @@ test "a missing part isn't chased if the parts that are in agree with what count
     [top, top],
     [top, "1/3 ADO 120"],
   ]
-  expect beside_kofi(each(attempts)).waiting_question() is none
+  expect beside_kofi(each(cases)).waiting_question() is none
 }
 
 test "a missing part is chased if any one figure differs from what counts" {
-  attempts: List<List<Str>> = [
+  cases: List<List<Str>> = [
     ["1/2 ADO 121 BOA 98"],
     ["1/2 ADO 120 BOA 120"],
     ["1/2 ADO 120 ADO 98"],
@@ -411,7 +413,7 @@ test "a missing part is chased if any one figure differs from what counts" {
     ["1/2 ADO 121", top],
     [top, bottom_wrong_sum, top],
   ]
-  expect beside_kofi(each(attempts)).waiting_question() is some(text)
+  expect beside_kofi(each(cases)).waiting_question() is some(text)
     and text.contains("Still missing")
 }
 
@@ -459,8 +461,8 @@ table Version      | figures: Str                     | question: Str? {
 
 type PartCount = Int where 1 <= it <= 4
 
-// One try at sending a report. `lost` and `mistyped` are the numbers of its parts.
-data Sending { version: Version, of: PartCount, lost: List<PartCount>, mistyped: PartCount? }
+// One report as an observer sends it. `lost` and `mistyped` are the numbers of its parts.
+data Submission { version: Version, of: PartCount, lost: List<PartCount>, mistyped: PartCount? }
 
 // Each part has one figure, and the last has the rest.
 fn Version.part(self, number: Int, of: Int) -> Text {
@@ -469,7 +471,7 @@ fn Version.part(self, number: Int, of: Int) -> Text {
   "GA01 {number}/{of} {figures[number - 1..end].join(" ")}"
 }
 
-fn Sending.texts(self) -> List<Text> {
+fn Submission.texts(self) -> List<Text> {
   var texts = List<Text>()
   for number in 1..=@of {
     if @lost.has(number) { continue }
@@ -497,14 +499,14 @@ fn shuffled_tally(texts: [Text], seed: u32) -> Tally {
 }
 
 test "a report that's sent in full is checked by itself, whatever came before" (
-  earlier: List<Sending>,
+  earlier: List<Submission>,
   version: Version,
   of: PartCount,
   mistyped: PartCount?,
   seed: u32,
 ) {
-  sendings = earlier + [Sending { version, of, lost: [], mistyped }]
-  var texts = sendings.flat_map(sending => sending.texts())
+  submissions = earlier + [Submission { version, of, lost: [], mistyped }]
+  var texts = submissions.flat_map(submission => submission.texts())
   if mistyped is some(number) and number <= of {
     request = if of == 1 { "resend the whole report" } else { "resend part {number}/{of}" }
     expect shuffled_tally(texts, seed).waiting_question() is some(text) and text.contains(request)
@@ -520,15 +522,15 @@ test "a report that's sent in full is checked by itself, whatever came before" (
   }
 }
 
-// After each try at a report, the channel may have time for a question.
+// After each submission, the channel may have time for a question.
 test "nobody is asked the same thing twice running about one problem" (
-  tries: List<(Sending, Bool)>,
+  submissions: List<(Submission, Bool)>,
   repeats: PartCount,
 ) {
   var tally = empty_tally(), now = 0, last_asked: Text? = none
-  for (sending, is_channel_free) in tries {
+  for (submission, is_channel_free) in submissions {
     for _ in 0..repeats {
-      for text in sending.texts() {
+      for text in submission.texts() {
         now += 1
         deliver(edit tally, now, ama, text)
         if tally.contacts[0].thread.problem() is none { last_asked = none }
@@ -537,8 +539,8 @@ test "nobody is asked the same thing twice running about one problem" (
       if is_channel_free and tally.next_question(minute(now + 3)) is some(question) {
         expect last_asked != question.text
         last_asked = question.text
-        attempt = Attempt { to: ama, question: question.id, delivery: :sent }
-        _ = tally.apply(:attempt(attempt), minute(now))
+        attempt = AttemptEnd { to: ama, question: question.id, delivery: :sent }
+        _ = tally.apply(:attempt_end(attempt), minute(now))
       }
     }
   }

@@ -17,7 +17,7 @@ pub proof fn full_report_decides(count: Tally, observer: Size, parts: [Slot], fi
   }
 
   claim if report.assemble(figures, count.election.candidates, station.registered) fails problem {
-    contact.query?.problem == problem
+    contact.query?.current.problem == problem
   }
 
   thread.full_report_stands_alone(
@@ -189,7 +189,7 @@ spec fn Tally.keeps_deadlines(self, before: Tally, now: Moment) -> Bool {
   before.contacts.size == @contacts.size and every at, contact in @contacts {
     if contact.query is some(open) {
       open.opened == (before.contacts[at].query?.opened else now)
-        and if before.contacts[at].query?.reach is some(:asked) { open.reach is :asked }
+        and if before.contacts[at].query?.asked is some(:yes) { open.asked is :yes }
     }
   }
 }

@@ -5,7 +5,7 @@ import semaphore
 import tasks
 import time
 import ./calls
-import ./events { Attempt, Batch, Event, Sending, Sms }
+import ./events { AttemptEnd, AttemptStart, Batch, Event, Sms }
 import ./folder { Folder }
 import ./gateway { Gateway }
 import ./holds { Book }
@@ -216,7 +216,8 @@ fn begin_question(office: Office) -> Question? {
 
   semaphore.with_permit(JournalTurn, () => {
     question = Desk.next_question(Clock.now()) else return none
-    tasks.uncanceled(forever, () => save_and_apply(office, [:sending(Sending { to: question.to })]))
+    attempt = AttemptStart { to: question.to }
+    tasks.uncanceled(forever, () => save_and_apply(office, [:attempt_start(attempt)]))
     question
   })
 }
@@ -225,7 +226,7 @@ fn begin_question(office: Office) -> Question? {
 fn ask(office: Office, channel: Gateway, question: Question) -> Duration {
   receipt = channel.send(question)
   record(office, [
-    :attempt(Attempt {
+    :attempt_end(AttemptEnd {
       to: question.to,
       question: question.id,
       text: question.text,

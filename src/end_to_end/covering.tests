@@ -42,16 +42,16 @@ fn expect_ama_chased(question: Delivered) {
   expect calls() == ["Ama|unanswered"]
 }
 
-// How a try at texting her ends. The last two leave the worker waiting for the reply.
-table Try     | response: scenarios.PeerResponse | may_reach_her: Bool {
-  accepted    | :ok                              | true
-  refused     | :status(400)                     | false
-  overloaded  | :status(503)                     | false
-  unreachable | :down                            | false
-  dropped     | :drop                            | true
-  timed_out   | :stall                           | true
-  killed      | :stall                           | true
-  power_cut   | :stall                           | true
+// How an attempt to text her ends. The last two leave the worker waiting for the reply.
+table AttemptEnding | response: scenarios.PeerResponse | may_reach_her: Bool {
+  accepted          | :ok                              | true
+  refused           | :status(400)                     | false
+  overloaded        | :status(503)                     | false
+  unreachable       | :down                            | false
+  dropped           | :drop                            | true
+  timed_out         | :stall                           | true
+  killed            | :stall                           | true
+  power_cut         | :stall                           | true
 }
 
 test "a covered problem isn't chased, even after a kill" {
@@ -198,10 +198,10 @@ test "a question stays with the clerks if the worker is killed before the gatewa
 
 test "a covered problem is listed exactly if any question may have reached her" {
   set_time_limit(120s)
-  tries = [each(Try.all), each(Try.all)]
+  endings = [each(AttemptEnding.all), each(AttemptEnding.all)]
   while_chasing(first => {
     var worker = first
-    for at, ending in tries {
+    for at, ending in endings {
       set_peer("sms", ending.response)
       report_and_wait(ama, ["1/3 ADO 120", "2/3 BOA 98"][at])
       set_peer("sms", :status(503), optional: true)
@@ -216,6 +216,6 @@ test "a covered problem is listed exactly if any question may have reached her" 
     wait(1m)
     expect Peers.times.size == texted
     expect calls()
-      == if tries.any(ending => ending.may_reach_her) { ["Ama|unanswered"] } else { List() }
+      == if endings.any(ending => ending.may_reach_her) { ["Ama|unanswered"] } else { List() }
   })
 }
