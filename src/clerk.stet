@@ -5,10 +5,11 @@ import io
 import json
 import ./calls
 import ./election { Election }
-import ./events { Ruling, Stamp, Verdict }
+import ./events { Ruling, Verdict }
 import ./folder { DamagedFile, Folder }
 import ./holds { Listed, Request, Work }
 import ./journal
+import ./precedence
 import ./rulings { BadRuling }
 import ./spool
 import ./wording
@@ -89,11 +90,12 @@ pub fn submit(home: Folder, clerk: Str, station: Str, verdict: Verdict) {
     book.clear(code, clerk, now)
 
     // These come first, since a ruling that's gone by now is in one of the batches.
-    serial = book.next_serial(waiting_rulings(home).filter_map(other => other.stamp?.serial), now)
-    stamp = Stamp { serial, batches: journal.count_batches(home.journal()) }
+    waiting = waiting_rulings(home)
+    batches = journal.count_batches(home.journal())
+    stamp = precedence.next_stamp(edit book.last_serial, waiting, batches, now)
 
     // The worker takes files in the order of their names.
-    name = "{serial}-{codec.hex(Random.bytes(8))}.json"
+    name = "{stamp.serial}-{codec.hex(Random.bytes(8))}.json"
     io.make_folders(home.rulings())
     io.save("{home.rulings()}/{name}", "{json.encode(Ruling { ..ruling, stamp })}\n")
   })

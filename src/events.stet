@@ -26,8 +26,7 @@ pub data AttemptEnd {
 
 pub type Verdict = confirm(figures: Text) | exclude
 
-// When a clerk's command ran, in terms that no clock can upset. Its `serial` is above that of every
-// ruling that was still waiting, and the journal had `batches` batches.
+// When a ruling was made, in terms that no clock can upset. precedence.stet explains it.
 pub data Stamp { serial: Int, batches: Size }
 
 // One that was written by hand, or by an earlier version, has no stamp.

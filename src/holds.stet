@@ -19,9 +19,12 @@ type State = free | held(Hold) | resting(Span)
 
 data Card { state: State = :free, tries: Size = 0, note: Text = "" }
 
-// It has a card for each station that has been tried, by its code. `last_serial` is that of the
-// latest ruling.
-pub type Book { cards: Map<Text, Card> = Map(), last_serial: Int = 0 }
+pub type Book {
+  // One for each station that has been tried, by its code.
+  cards: Map<Text, Card> = Map(),
+  // This is for `precedence.next_stamp`. It's here because the clerks take turns to save this file.
+  pub last_serial: Int = 0,
+}
 
 pub Book is Json { is_saved = true }
 
@@ -177,18 +180,6 @@ pub fn Book.clear(edit self, code: Str, clerk: Str, now: Moment) {
   }
 
   @cards.swap_remove(code)
-}
-
-// Returns a serial for a new ruling. The book alone won't do, since it may have been removed, or
-// not saved after the last one. The time keeps a ruling's file in its place among those named by
-// date.
-pub fn Book.next_serial(edit self, waiting: [Int], now: Moment) -> Int {
-  claim result > old @last_serial and @last_serial == result
-  claim every serial in waiting { result > serial }
-  claim identical(@cards, old @cards)
-
-  @last_serial = max(max(@last_serial, waiting.max() else @last_serial) + 1, now.micros())
-  @last_serial
 }
 
 fn Book.end_hold(edit self, clerk: Str) {

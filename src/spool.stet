@@ -32,7 +32,7 @@ pub fn drain<E>(
       if is_clean[at] {
         folder.remove(entry.name, durable: false)
       } else {
-        set_aside(folder, entry.name, rejected)
+        move_to_rejected(folder, entry.name, rejected)
       }
     }
   }
@@ -74,10 +74,10 @@ fn read_file(
   is_clean
 }
 
-fn set_aside(folder: io.Folder, name: Str, rejected: Path) {
+fn move_to_rejected(folder: io.Folder, name: Str, rejected: Path) {
   // The time keeps it apart from any earlier file of the same name.
   path: Path = "{rejected}/{Clock.now().ms()}"
-  aside = io.Folder.open_or_create(path)
-  folder.rename(name, name, into: aside) catch io.Error { reason: :missing, .. } { return }
+  target = io.Folder.open_or_create(path)
+  folder.rename(name, name, into: target) catch io.Error { reason: :missing, .. } { return }
   Log.line("couldn't read all of {name}, so it's now in {path.display()}")
 }

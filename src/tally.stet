@@ -1,14 +1,15 @@
 // The state of the count. It uses no ports: events and the time are passed in.
 import crc
 import ./election { Election }
-import ./events { AttemptEnd, Event, Ruling, Sms, Stamp }
+import ./events { AttemptEnd, Event, Ruling, Sms }
 import ./phone { Phone }
+import ./precedence { Docket }
 import ./query { Query, Timing }
 import ./report { Problem }
 import ./rulings
 import ./sheet { Sheet }
-import ./standing { Decision, Standing }
-import ./thread { Cutoff, Dated, Form, Thread }
+import ./standing { Standing }
+import ./thread { Dated, Form, Thread }
 import ./wording
 
 part tally_rules
@@ -24,10 +25,7 @@ pub type Tally {
   pub readonly teams: List<List<Size>>,
   // How many of the journal's batches have been begun.
   pub readonly batches: Size = 0,
-  // The clerks' latest decision about each station that has one.
-  decisions: Map<Size, Ruled> = Map(),
-  // The last of the clerks' commands on each station, even if a dated ruling outranks it.
-  commands: Map<Size, Command> = Map(),
+  docket: Docket = Docket(),
   // Every text and ruling so far, as it was written, since one may be delivered again. The ids of
   // the journal's questions are counts of these, so what's kept here can't change.
   seen: Set<Event> = Set(),
@@ -57,7 +55,7 @@ pub type Tally {
   }
 
   // A clerk's figures fit their station's form too.
-  claim every station, ruled in @decisions {
+  claim every station, ruled in @docket.in_force {
     station < @election.stations.size
       and if ruled.decision is :confirm(sheet) { thread.fits(sheet, form_at(@election, station)) }
   }
@@ -65,11 +63,6 @@ pub type Tally {
   claim every method {
     identical(@election, old @election) and @timing == old @timing
   }
-
-data Ruled { decision: Decision, made: Moment, is_stamped: Bool }
-
-// A stamped ruling's serial, and the batch that it was taken in.
-data Command { serial: Int, batch: Size }
 
 data Pause { began: Moment, length: Duration }
 
@@ -89,7 +82,7 @@ const courtesies: List<Text> = ["OK", "OKAY", "NOTED", "THANKS", "THANK", "YOU",
 
 pub fn Tally.new(take election: Election, timing: Timing) -> Tally {
   claim identical(result.election, election) and result.timing == timing
-  claim result.seen.is_empty() and result.heard.is_empty() and result.decisions.is_empty()
+  claim result.seen.is_empty() and result.heard.is_empty() and result.docket.in_force.is_empty()
   claim every contact in result.contacts { contact.thread.texts().is_empty() }
 
   var teams = List.filled(election.stations.size, List<Size>())
@@ -141,8 +134,8 @@ pub fn Tally.apply(edit self, event: Event, now: Moment) -> Outcome {
   claim if is_new
       and event is :ruling(ruling)
       and @election.find_station(ruling.station) is some(station)
-      and not (old self).outranks(ruling, station, now) {
-    @decisions.get(station)?.made == ruling.made
+      and not (old @docket).outranks(ruling, station, now) {
+    @docket.in_force.get(station)?.made == ruling.made
       and if @standing_of(station) returns found and found is :accepted(sheet) {
         rulings.confirms(ruling, sheet, @election, station)
       }
@@ -162,18 +155,21 @@ pub fn Tally.apply(edit self, event: Event, now: Moment) -> Outcome {
 }
 
 pub fn Tally.standing_of(self, station: Size) -> Standing {
-  claim if @decisions.get(station)?.decision is some(:confirm(sheet)) { result == :accepted(sheet) }
-  claim (result is :excluded) == (@decisions.get(station)?.decision is some(:exclude))
-  claim if @decisions.get(station)?.decision is some(:failing(_)) { result is :disputed }
+  claim if @docket.in_force.get(station)?.decision is some(:confirm(sheet)) {
+    result == :accepted(sheet)
+  }
+
+  claim (result is :excluded) == (@docket.in_force.get(station)?.decision is some(:exclude))
+  claim if @docket.in_force.get(station)?.decision is some(:failing(_)) { result is :disputed }
   claim (result is :silent) == @is_silent(station)
 
   // No observer's report counts once a clerk has ruled.
-  claim if @decisions.get(station) is some(ruled) and result is :accepted(sheet) {
+  claim if @docket.in_force.get(station) is some(ruled) and result is :accepted(sheet) {
     ruled.decision == :confirm(sheet)
   }
 
   // Without a ruling, a version counts exactly when it's the only one that its observers report.
-  claim if not @decisions.has(station) {
+  claim if not @docket.in_force.has(station) {
     every sheet: Sheet {
       (result == :accepted(sheet))
         == (@has_report(station, sheet) and not @has_other_report(station, sheet))
@@ -181,7 +177,7 @@ pub fn Tally.standing_of(self, station: Size) -> Standing {
   }
 
   has_texts = @teams[station].any(observer => not @contacts[observer].thread.is_empty())
-  standing.decide(@decisions.get(station)?.decision, @sheets_of(station), has_texts)
+  standing.decide(@docket.in_force.get(station)?.decision, @sheets_of(station), has_texts)
 }
 
 pub fn Tally.standings(self) -> List<Standing> {
@@ -194,12 +190,12 @@ pub fn Tally.standings(self) -> List<Standing> {
 pub fn Tally.has_conflict(self, station: Size) -> Bool {
   claim result == @is_contested(station)
 
-  standing.has_conflict(@decisions.get(station)?.decision, @sheets_of(station))
+  standing.has_conflict(@docket.in_force.get(station)?.decision, @sheets_of(station))
 }
 
 // What's wrong with the figures of the station's ruling, if anything.
 pub fn Tally.ruling_mistake(self, station: Size) -> Problem? {
-  if @decisions.get(station)?.decision is some(:failing(mistake)) { mistake } else { none }
+  if @docket.in_force.get(station)?.decision is some(:failing(mistake)) { mistake } else { none }
 }
 
 // Whether her problem is only that parts are missing, at a station that already counts on figures
@@ -286,16 +282,12 @@ fn Tally.rule(edit self, ruling: Ruling, now: Moment) -> Outcome {
     return :bad_ruling(e.reason)
   }
 
-  if not @admit(ruling, station, now) { return :bad_ruling("A later ruling stands") }
-  @decisions[station] = Ruled { decision, made: ruling.made, is_stamped: ruling.stamp is not none }
+  stands = @docket.would_stand(ruling, station, now)
+  @docket.note_stamp(ruling, station, @batches)
+  if not stands { return :bad_ruling("A later ruling stands") }
+  @docket.put_in_force(ruling, station, decision)
 
-  // It settles only the texts that the clerk could have known about.
-  cutoff: Cutoff = if ruling.stamp is some(stamp) {
-    :batch(stamp.batches)
-  } else {
-    :time(ruling.made)
-  }
-
+  cutoff = precedence.cutoff_of(ruling)
   form = Form {
     candidates: @election.candidates,
     registered: @election.stations[station].registered,
@@ -312,33 +304,12 @@ fn Tally.rule(edit self, ruling: Ruling, now: Moment) -> Outcome {
       }
     }
 
-    @contacts[observer].thread.set_aside(cutoff, form)
+    @contacts[observer].thread.forget_until(cutoff, form)
     @contacts[observer].follow_up(@seen.size, now, @timing)
   }
 
   if decision is :failing(mistake) { :failing_ruling(mistake) } else { :applied }
 }
-
-// Returns whether the ruling replaces the one in force, and notes it if it's the last command.
-fn Tally.admit(edit self, ruling: Ruling, station: Size, now: Moment) -> Bool {
-  claim result == not (old self).outranks(ruling, station, now)
-  claim identical(self, Tally { ..old self, commands: @commands })
-
-  if ruling.stamp is some(stamp) {
-    if @commands.get(station) is some(last) and last.follows(stamp) { return false }
-    @commands[station] = Command { serial: stamp.serial, batch: @batches }
-  }
-
-  current = @decisions.get(station) else return true
-  if current.is_stamped and ruling.stamp is not none { return true }
-
-  // The later date stands, unless it's in the future and would outrank every correction.
-  not (ruling.made < current.made <= now)
-}
-
-// Serials can be compared only while both rulings wait, so one that was made after this had been
-// taken is later whatever its serial is.
-fn Command.follows(self, stamp: Stamp) -> Bool { stamp.batches < @batch and stamp.serial < @serial }
 
 fn is_courtesy(text: Str) -> Bool {
   words = report.words_of(text.replace(".", " ").replace("!", " "))

@@ -1,6 +1,7 @@
 // What holds in every tally, whatever has happened to it. Only proofs use this.
 part of tally
 
+import ./precedence { Ruled }
 import ./report { Figure }
 import ./thread { Slot }
 
@@ -35,7 +36,7 @@ pub proof fn counted_is_as_typed(count: Tally, station: Size, sheet: Sheet, figu
   require count.standing_of(station) == :accepted(sheet)
 
   claim thread.fits(sheet, form_at(count.election, station))
-  claim if not count.decisions.has(station)
+  claim if not count.docket.in_force.has(station)
       and report.shows(sheet, figure, count.election.candidates) {
     any at, observer in count.election.observers {
       observer.station == station
@@ -56,7 +57,7 @@ pub proof fn counted_is_as_typed(count: Tally, station: Size, sheet: Sheet, figu
 // Whether its ruling fails, or one of its observers' reports differs from the ruling or, with none,
 // from another's.
 pub spec fn Tally.is_contested(self, station: Size) -> Bool {
-  match @decisions.get(station)?.decision {
+  match @docket.in_force.get(station)?.decision {
     some(:failing(_)) => true
     some(:confirm(confirmed)) => @has_other_report(station, confirmed)
     decision => any at, observer in @election.observers {
@@ -69,7 +70,7 @@ pub spec fn Tally.is_contested(self, station: Size) -> Bool {
 
 // Whether no clerk has ruled on it, and none of its observers has sent a text.
 pub spec fn Tally.is_silent(self, station: Size) -> Bool {
-  not @decisions.has(station) and every at, observer in @election.observers {
+  not @docket.in_force.has(station) and every at, observer in @election.observers {
     if observer.station == station { @contacts[at].thread.is_empty() }
   }
 }
@@ -113,7 +114,7 @@ spec fn Tally.has_had(self, sms: Sms) -> Bool {
 // A text goes to its sender's thread, read as a report on her station, and changes nothing else.
 // Its own date decides its place there, unless that's more than 10 minutes ahead.
 spec fn Tally.has_heard(self, before: Tally, sms: Sms, now: Moment) -> Bool {
-  identical(@decisions, before.decisions)
+  identical(@docket.in_force, before.docket.in_force)
     and before.contacts.size == @contacts.size
     and every at, observer in @election.observers {
       if Phone.read(sms.from) == observer.phone and not is_courtesy(sms.text) {
@@ -134,19 +135,6 @@ spec fn Tally.has_heard(self, before: Tally, sms: Sms, now: Moment) -> Bool {
     }
 }
 
-// Whether a later ruling stands. Between two commands, that goes by their stamps alone. Otherwise
-// it goes by the dates, unless that of the ruling in force is yet to come.
-spec fn Tally.outranks(self, ruling: Ruling, station: Size, now: Moment) -> Bool {
-  is_overtaken = ruling.stamp is some(stamp)
-    and @commands.get(station) is some(last)
-    and stamp.batches < last.batch
-    and stamp.serial < last.serial
-  is_overtaken
-    or (@decisions.get(station) is some(current)
-      and (ruling.stamp is none or not current.is_stamped)
-      and ruling.made < current.made <= now)
-}
-
 spec fn came_after(text: Dated, ruling: Ruling) -> Bool {
   if ruling.stamp is some(stamp) { text.batch > stamp.batches } else { text.received > ruling.made }
 }
@@ -158,11 +146,12 @@ spec fn Tally.has_obeyed(self, before: Tally, ruling: Ruling, now: Moment) -> Bo
     return @counts_the_same_as(before)
   }
 
-  if before.outranks(ruling, station, now) { return @counts_the_same_as(before) }
+  if before.docket.outranks(ruling, station, now) { return @counts_the_same_as(before) }
 
   ruled = Ruled { decision, made: ruling.made, is_stamped: ruling.stamp is not none }
   is_decided = every other: Size {
-    @decisions.get(other) == if other == station { ruled } else { before.decisions.get(other) }
+    @docket.in_force.get(other)
+      == if other == station { ruled } else { before.docket.in_force.get(other) }
   }
 
   is_decided
@@ -178,7 +167,7 @@ spec fn Tally.has_obeyed(self, before: Tally, ruling: Ruling, now: Moment) -> Bo
 }
 
 spec fn Tally.counts_the_same_as(self, before: Tally) -> Bool {
-  identical(@decisions, before.decisions)
+  identical(@docket.in_force, before.docket.in_force)
     and before.contacts.size == @contacts.size
     and every at, contact in @contacts { contact.thread == before.contacts[at].thread }
 }

@@ -124,13 +124,13 @@ pub fn Thread.add(edit self, text: Dated, form: Form) {
 }
 
 // Forgets the texts that had been received by then.
-pub fn Thread.set_aside(edit self, until: Cutoff, form: Form) {
-  claim @texts() == (old self).texts().filter(text => text.is_after(until))
+pub fn Thread.forget_until(edit self, cutoff: Cutoff, form: Form) {
+  claim @texts() == (old self).texts().filter(text => text.is_after(cutoff))
   claim @is_read_in_order(form)
 
   for step in replace(edit @history, []) {
     prove every kept in @texts() { kept.sent <= step.text.sent }
-    if step.text.is_after(until) { @add(step.text, form) }
+    if step.text.is_after(cutoff) { @add(step.text, form) }
   }
 }
 
