@@ -1,7 +1,6 @@
 // All that can change the tally. Applying the same events again rebuilds it.
 import json { Json }
 import time
-import ./phone { Phone }
 
 // A text as the gateway delivers it. `sent` is the network's timestamp.
 pub data Sms { from: Text, sent: Moment, text: Text }
@@ -48,9 +47,6 @@ pub Event is Json {
 }
 
 pub Delivery is Json { failed as "waiting" }
-
-// What a text and its duplicates have in common. Gateways spell a number in several ways.
-pub fn Sms.identity(self) -> (Phone, Moment, Text)? { (try Phone.read(@from), @sent, @text) }
 
 // Reads a line of a file in rulings/.
 pub fn read_ruling(line: Str) -> Event? { :ruling(try json.try_decode<Ruling>(line)) }

@@ -1,5 +1,6 @@
 // The state of the count. It uses no ports: events and the time are passed in.
 import crc
+import ./arrivals { Arrivals }
 import ./election { Election }
 import ./events { AttemptEnd, Event, Ruling, Sms }
 import ./phone { Phone }
@@ -26,11 +27,7 @@ pub type Tally {
   // How many of the journal's batches have been begun.
   pub readonly batches: Size = 0,
   docket: Docket = Docket(),
-  // Every text and ruling so far, as it was written, since one may be delivered again. The ids of
-  // the journal's questions are counts of these, so what's kept here can't change.
-  seen: Set<Event> = Set(),
-  // The identity of each of those texts that came from a phone.
-  heard: Set<(Phone, Moment, Text)> = Set(),
+  arrivals: Arrivals = Arrivals(),
   // What the gateway asked for after the latest attempt.
   pause: Pause? = none,
 }
@@ -82,7 +79,7 @@ const courtesies: List<Text> = ["OK", "OKAY", "NOTED", "THANKS", "THANK", "YOU",
 
 pub fn Tally.new(take election: Election, timing: Timing) -> Tally {
   claim identical(result.election, election) and result.timing == timing
-  claim result.seen.is_empty() and result.heard.is_empty() and result.docket.in_force.is_empty()
+  claim result.arrivals.is_empty() and result.docket.in_force.is_empty()
   claim every contact in result.contacts { contact.thread.texts().is_empty() }
 
   var teams = List.filled(election.stations.size, List<Size>())
@@ -105,26 +102,35 @@ pub fn Tally.begin_batch(edit self) { @batches += 1 }
 
 pub fn Tally.apply(edit self, event: Event, now: Moment) -> Outcome {
   // A text or a ruling is applied the first time, and never again.
-  spec is_repeat = (old @seen).has(event)
-  spec is_respelled = event is :text(sms) and (old self).has_had(sms)
+  spec is_repeat = (old @arrivals).has_exactly(event)
+  spec is_respelled = event is :text(sms) and (old @arrivals).has_any_spelling(sms)
   spec is_new = not is_repeat and not is_respelled
   claim if event is :text(_) | :ruling(_) and is_repeat { identical(self, old self) }
-  claim if is_respelled { identical(self, Tally { ..old self, seen: @seen }) }
+  claim if is_respelled { identical(self, Tally { ..old self, arrivals: @arrivals }) }
+
+  // Each is remembered, and nothing else is taken to have come.
   claim every other: Sms {
-    @has_had(other)
-      == ((old self).has_had(other)
+    @arrivals.has_any_spelling(other)
+      == ((old @arrivals).has_any_spelling(other)
         or (is_new
           and event is :text(sms)
           and Phone.read(sms.from) is some(number)
           and (Phone.read(other.from), other.sent, other.text) == (number, sms.sent, sms.text)))
   }
 
-  claim every other: Event {
-    @seen.has(other)
-      == ((old @seen).has(other) or (other == event and event is :text(_) | :ruling(_)))
+  claim every other: Sms {
+    if Phone.read(other.from) returns _ {
+      @arrivals.has_exactly(:text(other))
+        == ((old @arrivals).has_exactly(:text(other)) or event == :text(other))
+    }
   }
 
-  claim if is_new and event is :text(sms) { @has_heard(old self, sms, now) }
+  claim every other: Ruling {
+    @arrivals.has_exactly(:ruling(other))
+      == ((old @arrivals).has_exactly(:ruling(other)) or event == :ruling(other))
+  }
+
+  claim if is_new and event is :text(sms) { @has_received(old self, sms, now) }
   claim if is_new and event is :ruling(ruling) { @has_obeyed(old self, ruling, now) }
   claim if event is :attempt_start(_) | :attempt_end(_) { @counts_the_same_as(old self) }
   claim @keeps_deadlines(old self, now)
@@ -141,14 +147,9 @@ pub fn Tally.apply(edit self, event: Event, now: Moment) -> Outcome {
       }
   }
 
-  if event is :text(_) | :ruling(_) and not @seen.add(event) { return :duplicate }
-  if event is :text(sms) and sms.identity() is some(identity) and not @heard.add(identity) {
-    return :duplicate
-  }
-
   match event {
-    :text(sms) => @receive(sms, now)
-    :ruling(ruling) => @rule(ruling, now)
+    :text(sms) => if @arrivals.add_text(sms) { @receive(sms, now) } else { :duplicate }
+    :ruling(ruling) => if @arrivals.add_ruling(ruling) { @rule(ruling, now) } else { :duplicate }
     :attempt_start(attempt) => @start_attempt(attempt.to)
     :attempt_end(attempt) => @end_attempt(attempt, now)
   }
@@ -263,15 +264,13 @@ fn Tally.receive(edit self, sms: Sms, now: Moment) -> Outcome {
   observer = @election.find_observer(sms.from) else return :unknown_phone
   if is_courtesy(sms.text) { return :applied }
 
-  station = @election.stations[@election.observers[observer].station]
-  reading = report.read_text(sms.text, station.code, @election.labels())
-  form = Form { candidates: @election.candidates, registered: station.registered }
+  station = @election.observers[observer].station
+  reading = report.read_text(sms.text, @election.stations[station].code, @election.labels())
+  form = station_form(@election, station)
 
   sent = @contacts[observer].thread.date_for(sms.sent, now)
   @contacts[observer].thread.add(Dated { sent, received: now, batch: @batches, reading }, form)
-
-  // Strangers' texts are numbered too, so that ids stay the same when the roster is corrected.
-  @contacts[observer].follow_up(@seen.size, now, @timing)
+  @contacts[observer].follow_up(@arrivals.question_id, now, @timing)
   :applied
 }
 
@@ -288,11 +287,7 @@ fn Tally.rule(edit self, ruling: Ruling, now: Moment) -> Outcome {
   @docket.put_in_force(ruling, station, decision)
 
   cutoff = precedence.cutoff_of(ruling)
-  form = Form {
-    candidates: @election.candidates,
-    registered: @election.stations[station].registered,
-  }
-
+  form = station_form(@election, station)
   for done, observer in @teams[station] {
     invariant @keeps_deadlines(old self, now)
     invariant every at, contact in @contacts {
@@ -305,10 +300,14 @@ fn Tally.rule(edit self, ruling: Ruling, now: Moment) -> Outcome {
     }
 
     @contacts[observer].thread.forget_until(cutoff, form)
-    @contacts[observer].follow_up(@seen.size, now, @timing)
+    @contacts[observer].follow_up(@arrivals.question_id, now, @timing)
   }
 
   if decision is :failing(mistake) { :failing_ruling(mistake) } else { :applied }
+}
+
+fn station_form(election: Election, station: Size) -> Form {
+  Form { candidates: election.candidates, registered: election.stations[station].registered }
 }
 
 fn is_courtesy(text: Str) -> Bool {

@@ -106,14 +106,9 @@ spec fn Tally.has_other_report(self, station: Int, sheet: Sheet) -> Bool {
   }
 }
 
-// Whether that phone has already sent these words at this time, under any spelling of its number.
-spec fn Tally.has_had(self, sms: Sms) -> Bool {
-  Phone.read(sms.from) is some(number) and @heard.has((number, sms.sent, sms.text))
-}
-
 // A text goes to its sender's thread, read as a report on her station, and changes nothing else.
 // Its own date decides its place there, unless that's more than 10 minutes ahead.
-spec fn Tally.has_heard(self, before: Tally, sms: Sms, now: Moment) -> Bool {
+spec fn Tally.has_received(self, before: Tally, sms: Sms, now: Moment) -> Bool {
   identical(@docket.in_force, before.docket.in_force)
     and before.contacts.size == @contacts.size
     and every at, observer in @election.observers {
