@@ -54,8 +54,8 @@ pub fn stations_in(file: Str, roster: Election) -> List<Listed> {
 
     // The roster may have lost it since the worker started, but it's still listed.
     registered = roster.find_station(code).map(at => roster.stations[at].registered) else 0
-    is_settled = cell(reader, "standing") is "accepted" | "excluded"
-    found.push(Listed { code, region: cell(reader, "region"), is_settled, registered })
+    is_accepted_or_excluded = cell(reader, "standing") is "accepted" | "excluded"
+    found.push(Listed { code, region: cell(reader, "region"), is_accepted_or_excluded, registered })
   }
 
   found
@@ -140,9 +140,7 @@ fn list(count: Tally, now: Moment) -> List<Call> {
       }
     }
 
-    has_conflict = count.has_conflict(station)
-    is_late =
-      count.timing.reports_due is some(due) and now >= due and count.standing_of(station) is :silent
+    for_everyone = station_reason(count, station, now)
     for done, observer in team {
       invariant every call in calls { has_cause(count, call, now) }
       invariant every at, other in count.election.observers {
@@ -152,7 +150,7 @@ fn list(count: Tally, now: Moment) -> List<Call> {
       }
 
       prove count.election.observers[observer].station == station
-      reason = reason_to_call(has_conflict, is_late, own_reason(count, observer, now)) else continue
+      reason = for_everyone else own_reason(count, observer, now) else continue
       calls.push(Call { observer, reason })
     }
   }
@@ -192,11 +190,11 @@ spec fn has_cause(count: Tally, call: Call, now: Moment) -> Bool {
     }
 }
 
-fn reason_to_call(has_conflict: Bool, is_late: Bool, own: Reason?) -> Reason? {
-  claim (result is none) == (not has_conflict and not is_late and own is none)
-
-  if has_conflict { return :conflict }
-  if is_late { :silent } else { own }
+// Why all of the station's observers need a call, if they do.
+fn station_reason(count: Tally, station: Size, now: Moment) -> Reason? {
+  if count.has_conflict(station) { return :conflict }
+  is_due = count.timing.reports_due is some(due) and now >= due
+  if is_due and count.standing_of(station) is :silent { :silent } else { none }
 }
 
 // Why her own problem needs a clerk, if it does.

@@ -57,7 +57,7 @@ test "a station's rows are read back just as they're listed, whatever is in thei
   file = render(Tally(roster, timing), Book(), minute(0))
   expect excerpt(file, code, book_cells(Book(), code, minute(0))) == file
   expect stations_in(file, roster)
-    == [Listed { code, region: roster.regions[0], is_settled: false, registered: 5 }]
+    == [Listed { code, region: roster.regions[0], is_accepted_or_excluded: false, registered: 5 }]
 }
 
 const counted = "GA01 ADO 10 BOA 20 REJ 1 TOTAL 31"

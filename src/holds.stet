@@ -28,8 +28,8 @@ pub type Book {
 
 pub Book is Json { is_saved = true }
 
-// A station on the worker's list. It's settled if it's accepted or excluded.
-pub data Listed { code: Text, region: Text, is_settled: Bool, registered: Count }
+// A station on the worker's list.
+pub data Listed { code: Text, region: Text, is_accepted_or_excluded: Bool, registered: Count }
 
 // `stations` is in the roster's order. `waiting` has the codes of those with a ruling that the list
 // may not show yet.
@@ -225,7 +225,7 @@ fn Book.choose(self, region: Text?, work: Work, now: Moment) -> Size? {
 
 // The lowest goes first.
 fn Book.rank_of(self, station: Listed) -> (Size, Bool, Int) {
-  (@tries(station.code), station.is_settled, -station.registered)
+  (@tries(station.code), station.is_accepted_or_excluded, -station.registered)
 }
 
 fn Book.is_on_offer(self, station: Listed, region: Text?, waiting: Set<Text>, now: Moment) -> Bool {

@@ -1,10 +1,10 @@
 import ./sample { minute }
 
 const stations: List<Listed> = [
-  Listed { code: "GA01", region: "Accra", is_settled: true, registered: 900 },
-  Listed { code: "GA02", region: "Accra", is_settled: false, registered: 400 },
-  Listed { code: "AS01", region: "Ashanti", is_settled: false, registered: 600 },
-  Listed { code: "NR01", region: "Northern", is_settled: false, registered: 600 },
+  Listed { code: "GA01", region: "Accra", is_accepted_or_excluded: true, registered: 900 },
+  Listed { code: "GA02", region: "Accra", is_accepted_or_excluded: false, registered: 400 },
+  Listed { code: "AS01", region: "Ashanti", is_accepted_or_excluded: false, registered: 600 },
+  Listed { code: "NR01", region: "Northern", is_accepted_or_excluded: false, registered: 600 },
 ]
 
 // Returns the station that she gets for ten minutes, or "none".

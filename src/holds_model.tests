@@ -25,7 +25,7 @@ table Spell | length: holds.Length {
   long      | 10m
 }
 
-type Listing = open | settled | waiting | unlisted
+type Listing = open | accepted | waiting | unlisted
 
 data Line {
   listing: Listing = :open,
@@ -64,7 +64,7 @@ fn Shift.expected_take(edit self, clerk: Clerk, near: Place?, spell: Spell) -> P
     place => @lines[Int(place)].until <= @now and @lines[Int(place)].listing is not :waiting
   )
   queue.sort_by(place => -place.registered)
-  queue.sort_by(place => @lines[Int(place)].listing is :settled)
+  queue.sort_by(place => @lines[Int(place)].listing is :accepted)
   queue.sort_by(place => @lines[Int(place)].tries)
 
   first = try queue.first()
@@ -77,7 +77,7 @@ fn Shift.work(self) -> Work {
   stations = @listed().map(place => Listed {
     code: place.code,
     region: place.region,
-    is_settled: @lines[Int(place)].listing is :settled,
+    is_accepted_or_excluded: @lines[Int(place)].listing is :accepted,
     registered: place.registered,
   })
 

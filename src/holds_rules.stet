@@ -40,7 +40,10 @@ spec fn Book.is_first_in_line(self, at: Int, region: Text?, work: Work, now: Mom
 
 spec fn Book.goes_before(self, one: Listed, other: Listed, is_earlier: Bool) -> Bool {
   if @tries(one.code) != @tries(other.code) { return @tries(one.code) < @tries(other.code) }
-  if one.is_settled != other.is_settled { return other.is_settled }
+  if one.is_accepted_or_excluded != other.is_accepted_or_excluded {
+    return other.is_accepted_or_excluded
+  }
+
   if one.registered != other.registered { return one.registered > other.registered }
   is_earlier
 }

@@ -9,7 +9,7 @@ pub type Decision = confirm(Sheet) | failing(Problem) | exclude
 // `incomplete` means that there have been texts, but no good report.
 pub type Standing = accepted(Sheet) | incomplete | disputed | excluded | silent
 
-// The heading that a snapshot counts it under.
+// How it's written in the call list's `standing` column.
 pub fn Standing.word(self) -> Str {
   match self {
     :accepted(_) => "accepted"

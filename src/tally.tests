@@ -291,7 +291,7 @@ fn Tally.accepted(self) -> Text? {
 
 fn Tally.waiting_question(self) -> Text? { @next_question(minute(999))?.text }
 
-fn expect_settled(tally: Tally, figures: Str = "ADO 120 BOA 98 REJ 3 TOTAL 221") {
+fn expect_accepted(tally: Tally, figures: Str = "ADO 120 BOA 98 REJ 3 TOTAL 221") {
   expect tally.accepted() == figures
   expect tally.waiting_question() is none
   expect not calls.render(tally, Book(), minute(999)).contains("Ama")
@@ -299,13 +299,13 @@ fn expect_settled(tally: Tally, figures: Str = "ADO 120 BOA 98 REJ 3 TOTAL 221")
 
 test "a report that's sent again in full isn't mixed with an old part" {
   cases: List<List<Str>> = [[bottom_swapped], [bottom_wrong_sum], ["1/2 ADO 12O", bottom_swapped]]
-  expect_settled(tally_of(each(cases) + [top, bottom], each(false, true)))
+  expect_accepted(tally_of(each(cases) + [top, bottom], each(false, true)))
 }
 
 test "a report in three parts can be sent again in full" {
   last = "3/3 REJ 3 TOTAL 221"
   parts = ["2/3 BOA 89", last, "1/3 ADO 120", "2/3 BOA 98", last]
-  expect_settled(tally_of(parts, each(false, true)))
+  expect_accepted(tally_of(parts, each(false, true)))
 }
 
 test "a report that's sent again in full is questioned about its own mistake" {
@@ -332,11 +332,11 @@ test "an unreadable part of a report that's sent again in full can be resent alo
   var tally = tally_of([bottom_wrong_sum, top, "2/2 BOA 9B REJ 3 TOTAL 221"], each(false, true))
   expect tally.waiting_question() is some(text) and text.contains("Please resend part 2/2")
   deliver(edit tally, 11, ama, "GA01 {bottom}")
-  expect_settled(tally)
+  expect_accepted(tally)
 }
 
 test "a missing part completes a report at once" {
-  expect_settled(tally_of([bottom, top], each(false, true)))
+  expect_accepted(tally_of([bottom, top], each(false, true)))
 }
 
 test "a last part by itself doesn't correct a finished report" {
@@ -518,7 +518,7 @@ test "a report that's sent in full is checked by itself, whatever came before" (
     expect tally.waiting_question() is some(text) and text.contains(mistake)
     expect tally.accepted() == shuffled_tally(texts[..texts.size - 1], seed).accepted()
   } else {
-    expect_settled(tally, version.figures.replace(",", " "))
+    expect_accepted(tally, version.figures.replace(",", " "))
   }
 }
 
