@@ -18,8 +18,7 @@ pub data Refused { reason: Text }
 
 pub fn hand_out(home: Folder, request: Request) {
   roster = home.read_election()
-  if request.region is some(wanted)
-      and not roster.regions.any(name => holds.is_same_name(name, wanted)) {
+  if request.region is some(wanted) and not roster.has_region(wanted) {
     fail Refused { reason: "there's no region {wanted}" }
   }
 

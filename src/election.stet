@@ -32,7 +32,7 @@ pub type Election {
 pub const rejected_label = "REJ"
 pub const total_label = "TOTAL"
 pub const nation_name = "National"
-const nation_key: Text = unicode.name_key(nation_name)
+const nation_key: Text = region_key(nation_name)
 
 // These keep every question short enough for one SMS.
 pub const max_candidate_code = 8
@@ -55,6 +55,13 @@ pub fn Election.read(candidates: Str, stations: Str, observers: Str) -> Election
   for row in rows<ObserverRow>("observers.csv", observers) { election.add_observer(row) }
   election
 }
+
+// Names that have the same key are one region.
+fn region_key(name: Str) -> Text { unicode.name_key(name) }
+
+pub fn is_same_region(one: Str, other: Str) -> Bool { region_key(one) == region_key(other) }
+
+pub fn Election.has_region(self, name: Str) -> Bool { @region_by_key.has(region_key(name)) }
 
 pub fn Election.find_station(self, code: Str) -> Size? {
   claim if result is some(at) { at < @stations.size }
@@ -105,8 +112,7 @@ fn Election.add_station(edit self, row: StationRow) {
   demand(is_code, file, "'{code}' isn't 1 to {max_station_code} letters and digits")
   demand(not @station_by_code.has(code), file, "{code} is listed twice")
 
-  // This is also how `take --region` compares names.
-  key = unicode.name_key(row.region)
+  key = region_key(row.region)
   demand(not key.is_blank() and key != nation_key, file, "{code} needs a region")
 
   region = @region_by_key.get(key) else @regions.size

@@ -1,4 +1,3 @@
-import ./holds
 import ./sample { candidates, observers, small_election, stations }
 
 test "stations and observers are found however they're spelled" {
@@ -38,6 +37,16 @@ table Padding | text: Str {
   mixed       | "\u{2003} \u{3000}"
 }
 
+test "names are one region exactly if they differ only in case, spacing or how an accent is typed" {
+  (one, other, padding) = (each(Name.all), each(Name.all), each(Padding.all))
+  is_respelled = (one, other) is (:capital, :small)
+    | (:small, :capital)
+    | (:accented, :decomposed)
+    | (:decomposed, :accented)
+  expect is_same_region(one.text, "{padding.text}{other.text}{padding.text}")
+    == (one == other or is_respelled)
+}
+
 test "stations share a region exactly if take would give out both for one name" (
   first: (Padding, Name, Padding),
   rest: List<(Padding, Name, Padding)>,
@@ -54,9 +63,10 @@ test "stations share a region exactly if take would give out both for one name" 
 
   election = Election.read(candidates, file, people)
   for at, station in election.stations {
-    earliest = typed.find_where(other => holds.is_same_name(other, typed[at])) else at
+    earliest = typed.find_where(other => is_same_region(other, typed[at])) else at
     expect station.region == election.stations[earliest].region
     expect election.regions[station.region] == cells[earliest].1.text
+    expect election.has_region(typed[at])
   }
 }
 

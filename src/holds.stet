@@ -3,6 +3,7 @@
 import json { Json }
 import time
 import unicode
+import ./election
 import ./sheet { Count }
 
 part holds_rules
@@ -39,9 +40,7 @@ pub data Request { clerk: Text, region: Text?, length: Length }
 
 pub data HeldByOther { code: Text, clerk: Text }
 
-pub fn is_same_name(one: Str, other: Str) -> Bool {
-  unicode.name_key(one) == unicode.name_key(other)
-}
+fn is_same_clerk(one: Str, other: Str) -> Bool { unicode.name_key(one) == unicode.name_key(other) }
 
 fn Span.is_over(self, now: Moment) -> Bool { now - @began >= @length }
 
@@ -131,7 +130,7 @@ pub fn Book.hand_out(edit self, request: Request, work: Work, now: Moment) -> Te
 
   span = Span { began: now, length: request.length }
   for station in work.stations {
-    if @holder(station.code, now) is some(clerk) and is_same_name(clerk, request.clerk) {
+    if @holder(station.code, now) is some(clerk) and is_same_clerk(clerk, request.clerk) {
       @end_hold(request.clerk)
       @cards[station.code].state = :held(Hold { clerk, span })
       return station.code
@@ -161,7 +160,7 @@ pub fn Book.release(
   claim if result { @holder(code, now) is none and @is_resting(code, now) }
   claim @tries(code) == (old self).tries(code) and @differs_only_at(code, old self)
 
-  if not (@holder(code, now) is some(name) and is_same_name(name, clerk)) { return false }
+  if not (@holder(code, now) is some(name) and is_same_clerk(name, clerk)) { return false }
   edit card = @cards[code]
   card.state = :resting(Span { began: now, length: rest })
   card.note = "{clerk}: {note}"
@@ -175,7 +174,7 @@ pub fn Book.clear(edit self, code: Str, clerk: Str, now: Moment) {
   claim if fails { identical(self, old self) } else { not @cards.has(code) }
   claim @differs_only_at(code, old self)
 
-  if @holder(code, now) is some(name) and not is_same_name(name, clerk) {
+  if @holder(code, now) is some(name) and not is_same_clerk(name, clerk) {
     fail HeldByOther { code, clerk: name }
   }
 
@@ -184,7 +183,7 @@ pub fn Book.clear(edit self, code: Str, clerk: Str, now: Moment) {
 
 fn Book.end_hold(edit self, clerk: Str) {
   for _, edit card in @cards {
-    if card.state is :held(hold) and is_same_name(hold.clerk, clerk) { card.state = :free }
+    if card.state is :held(hold) and is_same_clerk(hold.clerk, clerk) { card.state = :free }
   }
 }
 
@@ -229,7 +228,7 @@ fn Book.rank_of(self, station: Listed) -> (Size, Bool, Int) {
 }
 
 fn Book.is_on_offer(self, station: Listed, region: Text?, waiting: Set<Text>, now: Moment) -> Bool {
-  if region is some(wanted) and not is_same_name(station.region, wanted) { return false }
+  if region is some(wanted) and not election.is_same_region(station.region, wanted) { return false }
   @holder(station.code, now) is none
     and not @is_resting(station.code, now)
     and not waiting.has(station.code)
