@@ -124,7 +124,11 @@ test "two clerks and an observer can all act at once" {
       wait(3s)
     })
 
-    expect scenarios.becomes_true(30s, () => national() == "696|240|6|942")
+    // The worker may have been held up before its first snapshot.
+    expect scenarios.becomes_true(
+      30s,
+      () => read_file("vote/totals.csv") is not none and national() == "696|240|6|942",
+    )
     stop(worker)
 
     // The journal has to tell the same story.
